@@ -1,0 +1,21 @@
+// The routes for what the ecologists supply.
+import server/http { Request, Response, SignedIn }
+import server/verbs { Verbs }
+import ./regrowth
+import ./state { database }
+
+pub fn add_routes(edit router: http.Router<Text>) {
+  router.read("GET /regrowth", show_regrowth)
+
+  // allow(mass-assignment): the ecologists supply every field of the tables.
+  router.write("PUT /regrowth", set_regrowth)
+}
+
+fn show_regrowth(_: SignedIn<Text>) -> regrowth.Tables { database.state().regrowth_tables() }
+
+fn set_regrowth(caller: SignedIn<Text>, request: Request, tables: regrowth.Tables) -> Response {
+  database.write(request, caller, (state, _) => {
+    state.set_regrowth_tables(tables)
+    http.empty(204)
+  })
+}

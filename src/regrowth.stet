@@ -1,0 +1,47 @@
+// How open a cell is, as the forest grows back after each thing that cleared it.
+import json { Json }
+
+pub type Kind = harvest | road | fire
+pub Kind is Json
+
+pub type Percent = Decimal(2) where 0 <= it <= 100
+
+// Areas are counted exactly, in parts of a cell. One part is 0.01%, which is the unit of a Percent.
+pub const whole_cell = 10_000
+
+pub type Year = Int where 1 <= it <= 9999
+
+// How much of a cell is open in the year of a disturbance, and in each year after it. The last
+// entry holds from then on.
+pub type Curve = List<Percent>
+  where 1 <= it.size <= 300, "must have 1 to 300 entries",
+    every later in 0..it.size {
+      every earlier in 0..later { it[later] <= it[earlier] }
+    }, "must never rise"
+
+pub data Tables is Json { harvest: Curve, road: Curve, fire: Curve }
+
+// What applies until the ecologists supply their tables.
+pub const no_regrowth = Tables { harvest: [100], road: [100], fire: [100] }
+
+// One disturbance of one cell.
+pub data Mark { kind: Kind, year: Year }
+
+fn Tables.curve(self, kind: Kind) -> [Percent] {
+  match kind {
+    :harvest => @harvest
+    :road => @road
+    :fire => @fire
+  }
+}
+
+// Returns the parts of a cell that this disturbance alone leaves open in `year`.
+pub fn Tables.open_parts(self, mark: Mark, year: Year) -> Int {
+  claim 0 <= result <= whole_cell
+  claim if year < mark.year { result == 0 }
+  claim if year == mark.year { result == @curve(mark.kind)[0].units }
+
+  if year < mark.year { return 0 }
+  curve = @curve(mark.kind)
+  curve[min(year - mark.year, curve.size - 1)].units
+}
