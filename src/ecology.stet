@@ -1,6 +1,7 @@
 // The routes for what the ecologists supply.
 import server/http { Request, Response, SignedIn }
 import server/verbs { Verbs }
+import ./access
 import ./regrowth
 import ./state { database }
 
@@ -14,7 +15,8 @@ pub fn add_routes(edit router: http.Router<Text>) {
 fn show_regrowth(_: SignedIn<Text>) -> regrowth.Tables { database.state().regrowth_tables() }
 
 fn set_regrowth(caller: SignedIn<Text>, request: Request, tables: regrowth.Tables) -> Response {
-  database.write(request, caller, (state, _) => {
+  database.write(request, caller, (state, tx) => {
+    access.permit(tx.role, :supply_ecology)
     state.set_regrowth_tables(tables)
     http.empty(204)
   })

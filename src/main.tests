@@ -1,15 +1,70 @@
-// These tests run the real server on a simulated network, disk and clock.
-import server/scenarios { TestClient, anonymous, as_user, kill, start }
+// These tests run the real server on a simulated network, disk and clock, from March 2027.
+import json
+import server/scenarios { Reply, TestClient, anonymous, as_user, kill, start }
 
-fn with_server(scene: fn()) { scenarios.run(main, scene) }
+with scenarios
 
-fn sign_up(name: Str) -> TestClient {
-  as_user(name).with_login(anonymous().post("/join", "name={name}&password={name}+password", :form))
+fn with_server(scene: fn()) {
+  scenarios.run(main, settings: ["ADMIN_NAME=admin", "ADMIN_PASSWORD=admin's long password"], scene)
 }
 
-test "regrowth tables are checked, and outlast a crash" with scenarios {
+fn try_log_in(name: Str, password: Str) -> Reply {
+  anonymous().post("/login", json.object().put("name", name).put("password", password).finish())
+}
+
+fn log_in(name: Str) -> TestClient {
+  as_user(name).with_login(try_log_in(name, "{name}'s long password"))
+}
+
+fn invite(admin: TestClient, name: Str, role: Role) -> Reply {
+  admin.post("/people", json.object().put("name", name).put("role", role.name).finish())
+}
+
+fn accept(invitation: Reply, name: Str) -> Reply {
+  body =
+    json.object().put("code", invitation.text_at("code")).put("password", "{name}'s long password")
+  anonymous().post("/join", body.finish())
+}
+
+fn joined(name: Str, role: Role) -> TestClient {
+  expect accept(invite(log_in("admin"), name, role), name).status() == 204
+  log_in(name)
+}
+
+test "an invitation works once, and the admin can change a role or remove its holder" {
   with_server(() => {
-    eve = sign_up("eve")
+    admin = log_in("admin")
+    invitation = invite(admin, "eve", :ecologist)
+    expect accept(invitation, "eve").status() == 204
+    expect accept(invitation, "thief").status() == 403
+    expect invite(admin, "second", :admin).status() == 400
+
+    (eve, id) = (log_in("eve"), invitation.text_at("id"))
+    tables = `{"harvest":[100],"road":[100],"fire":[100]}`
+    expect eve.put("/regrowth", tables).status() == 204
+    expect invite(eve, "friend", :council).status() == 403
+
+    expect admin.put("/people/{id}/role", `{"role":"forester"}`).status() == 204
+    expect admin.get("/people").text_at("people.1.role") == "forester"
+    expect eve.put("/regrowth", tables).status() == 403
+
+    expect admin.delete("/people/{id}").status() == 204
+    expect eve.get("/regrowth").status() == 401
+  })
+}
+
+test "a new password replaces the old one" {
+  with_server(() => {
+    change = `{"old_password":"eve's long password","new_password":"quite another one"}`
+    expect joined("eve", :ecologist).post("/password", change).status() == 200
+    expect try_log_in("eve", "eve's long password").status() == 401
+    expect try_log_in("eve", "quite another one").text_at("role") == "ecologist"
+  })
+}
+
+test "regrowth tables are checked, and outlast a crash" {
+  with_server(() => {
+    eve = joined("eve", :ecologist)
     expect eve.get("/regrowth").json_at("harvest") == "[100.00]"
     for bad in ["[]", "[50,60]", "[100.01]", "[-1]", "[0.001]"] {
       expect eve.put("/regrowth", `{"road":[100],"fire":[100],"harvest":` + bad + "}").status()

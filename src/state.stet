@@ -2,26 +2,35 @@
 import server/saved_state { Tx }
 import server/store
 import ./regrowth
+import ./roles { rank_may }
 
 // The key of the one row in a table that holds a single large value. As a plain field of State,
 // the value would be copied by every change.
 const current = "current"
 
-pub type State { regrowth: store.Table<Text, regrowth.Tables> = store.Table() }
+pub type State { regrowth_row: store.Table<Text, regrowth.Tables> = store.Table() }
 pub State is store.Tables
 
 pub const database = saved_state.Database<State>.new()
 
 pub fn State.regrowth_tables(self) -> regrowth.Tables {
-  @regrowth.get(current) else regrowth.no_regrowth
+  @regrowth_row.get(current) else regrowth.no_regrowth
 }
 
 pub fn State.set_regrowth_tables(edit self, take tables: regrowth.Tables) {
-  @regrowth.put(current, tables)
+  @regrowth_row.put(current, tables)
 }
 
 pub State is saved_state.Stored {
   keeps_members = true
 
-  fn rules(_before: State, _after: State, edit _tx: Tx) {}
+  fn rules(before: State, after: State, edit tx: Tx) {
+    // A new table won't compile until it's listed here.
+    State { regrowth_row } = after
+
+    is_ecologist = rank_may(tx.role, :supply_ecology)
+    by_ecologist = regrowth_row.all_changes(before.regrowth_row, (_, _, _) => is_ecologist)
+    kept_ecology = tx.keeps_rule("only ecologists change the regrowth tables", by_ecologist)
+    proved require kept_ecology
+  }
 }

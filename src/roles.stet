@@ -1,0 +1,28 @@
+// The people who use the service, and what each of them may do.
+import json { Json }
+
+// `rank` is the number that server/members stores for the role, so never change one. A higher rank
+// doesn't include the lower ones: only `may` says what a role can do.
+pub table Role | rank: Int {
+  contractor   | 0
+  forester     | 1
+  ecologist    | 2
+  council      | 3
+  admin        | 4
+}
+
+pub Role is Json
+
+pub fn role_of(rank: Int) -> Role? { Role.all.first_where(role => role.rank == rank) }
+
+// Everyone who is signed in may read whatever isn't listed here. The admin only manages accounts.
+pub type Action = supply_ecology
+
+pub table may(role: Role, action: Action) -> Bool {
+  :ecologist | :supply_ecology => true
+  _          | _               => false
+}
+
+pub fn rank_may(rank: Int, action: Action) -> Bool {
+  role_of(rank) is some(role) and may(role, action)
+}

@@ -1,0 +1,19 @@
+// These tests break each rule in `State.rules` on purpose. The routes never do, so nothing else
+// would notice if a rule were weakened.
+import ./roles { Role }
+
+// Returns the roles that the rules let make this edit.
+fn allowed_roles(before: State, make_edit: fn(edit State)) -> List<Role> {
+  var after = copy before
+  make_edit(edit after)
+  Role.all.filter(role => {
+    var tx = saved_state.fake_tx("ann", Moment.epoch(), role.rank)
+    saved_state.run_rules(before, after, edit tx)
+    tx.broken_rule is none
+  })
+}
+
+test "only ecologists change the regrowth tables" {
+  expect allowed_roles(State {}, state => state.set_regrowth_tables(regrowth.no_regrowth))
+    == [:ecologist]
+}
