@@ -2,6 +2,7 @@
 import server/http { Request, Response, SignedIn }
 import server/verbs { Verbs }
 import ./access
+import ./drainage { Drainage, StreamGrid }
 import ./regrowth
 import ./state { database }
 
@@ -10,6 +11,10 @@ pub fn add_routes(edit router: http.Router<Text>) {
 
   // allow(mass-assignment): the ecologists supply every field of the tables.
   router.write("PUT /regrowth", set_regrowth)
+  router.with(http.Options { max_body: 32 << 20, cpu: 5s }, group => {
+    group.read("GET /map", show_map)
+    group.write("PUT /map", set_map)
+  })
 }
 
 fn show_regrowth(_: SignedIn<Text>) -> regrowth.Tables { database.state().regrowth_tables() }
@@ -18,6 +23,18 @@ fn set_regrowth(caller: SignedIn<Text>, request: Request, tables: regrowth.Table
   database.write(request, caller, (state, tx) => {
     access.permit(tx.role, :supply_ecology)
     state.set_regrowth_tables(tables)
+    http.empty(204)
+  })
+}
+
+fn show_map(_: SignedIn<Text>, request: Request) -> StreamGrid {
+  database.read(request, state => state.drainage().stream_grid())
+}
+
+fn set_map(caller: SignedIn<Text>, request: Request, supplied: StreamGrid) -> Response {
+  database.write(request, caller, (state, tx) => {
+    access.permit(tx.role, :supply_ecology)
+    state.set_drainage(Drainage.of(supplied))
     http.empty(204)
   })
 }

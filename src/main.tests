@@ -77,3 +77,25 @@ test "regrowth tables are checked, and outlast a crash" {
     expect eve.get("/regrowth").json_at("harvest") == "[100.00,50.00,0.00]"
   })
 }
+
+// Row 0 feeds Creek, and row 1 feeds River, which Creek flows into. Row 2 feeds Coast, except for
+// its last cell.
+const map = """
+  \{"streams":[
+    \{"code":1,"name":"Salmon River"},
+    \{"code":2,"name":"Creek","flows_into":"Salmon River"},
+    \{"code":3,"name":"Coast"}],
+  "grid":[[2,2,2,2,2],[1,1,1,1,1],[3,3,3,3,null]]}
+  """
+
+test "the map reads back, and a bad one leaves it as it was" {
+  with_server(() => {
+    eve = joined("eve", :ecologist)
+    expect eve.get("/map").int_at("streams.size") == 0
+    expect eve.put("/map", map).status() == 204
+    expect eve.put("/map", map.replace("null", "9")).status() == 400
+    expect joined("fay", :forester).put("/map", map).status() == 403
+    expect eve.get("/map").json_at("grid") == "[[2,2,2,2,2],[1,1,1,1,1],[3,3,3,3,null]]"
+    expect eve.get("/map").text_at("streams.1.flows_into") == "Salmon River"
+  })
+}

@@ -1,6 +1,7 @@
 // The stored data, and the rules that every change to it has to pass.
 import server/saved_state { Tx }
 import server/store
+import ./drainage { Drainage }
 import ./regrowth
 import ./roles { rank_may }
 
@@ -8,10 +9,21 @@ import ./roles { rank_may }
 // the value would be copied by every change.
 const current = "current"
 
-pub type State { regrowth_row: store.Table<Text, regrowth.Tables> = store.Table() }
+pub type State {
+  drainage_row: store.Table<Text, Drainage> = store.Table(),
+  regrowth_row: store.Table<Text, regrowth.Tables> = store.Table(),
+}
+
 pub State is store.Tables
 
 pub const database = saved_state.Database<State>.new()
+
+// This has no streams or cells until the ecologists supply a grid.
+pub fn State.drainage(self) -> Drainage { @drainage_row.get(current) else Drainage.empty() }
+
+pub fn State.set_drainage(edit self, take drainage: Drainage) {
+  @drainage_row.put(current, drainage)
+}
 
 pub fn State.regrowth_tables(self) -> regrowth.Tables {
   @regrowth_row.get(current) else regrowth.no_regrowth
@@ -26,11 +38,13 @@ pub State is saved_state.Stored {
 
   fn rules(before: State, after: State, edit tx: Tx) {
     // A new table won't compile until it's listed here.
-    State { regrowth_row } = after
+    State { drainage_row, regrowth_row } = after
 
     is_ecologist = rank_may(tx.role, :supply_ecology)
     by_ecologist = regrowth_row.all_changes(before.regrowth_row, (_, _, _) => is_ecologist)
-    kept_ecology = tx.keeps_rule("only ecologists change the regrowth tables", by_ecologist)
+      and drainage_row.all_changes(before.drainage_row, (_, _, _) => is_ecologist)
+    kept_ecology =
+      tx.keeps_rule("only ecologists change the grid and the regrowth tables", by_ecologist)
     proved require kept_ecology
   }
 }

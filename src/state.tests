@@ -13,7 +13,8 @@ fn allowed_roles(before: State, make_edit: fn(edit State)) -> List<Role> {
   })
 }
 
-test "only ecologists change the regrowth tables" {
+test "only ecologists change the grid and the regrowth tables" {
+  expect allowed_roles(State {}, state => state.set_drainage(Drainage.empty())) == [:ecologist]
   expect allowed_roles(State {}, state => state.set_regrowth_tables(regrowth.no_regrowth))
     == [:ecologist]
 }
