@@ -69,3 +69,105 @@ pub fn Land.open_areas(self, basins: [Basin], proposal: Mark?, year: Year) -> Li
 
   basins.map(basin => running[basin.end] - running[basin.first])
 }
+
+pub spec fn Land.has_nothing_after(self, year: Year) -> Bool {
+  every patches in @streams {
+    every patch in patches {
+      every mark in patch.marks { mark.year <= year }
+    }
+  }
+}
+
+// Returns the last year in which a recorded disturbance begins, or `from` if that's later.
+pub fn Land.last_disturbed(self, from: Year) -> Year {
+  claim result >= from and @has_nothing_after(result)
+
+  var last = from
+  for patches in @streams {
+    for patch in patches {
+      for mark in patch.marks { last = max(last, mark.year) }
+    }
+  }
+
+  last
+}
+
+// After the last disturbance, a basin only regrows. So a projection that ends there covers every
+// later year too.
+pub proof fn Land.only_regrows(self, basin: Basin, proposal: Mark?, year: Year, later: Year) {
+  require @has_nothing_after(year), year <= later
+  require if proposal is some(mark) { mark.year <= year }
+  claim @open_in_basin(basin, proposal, later) <= @open_in_basin(basin, proposal, year)
+
+  prove every patches in @streams {
+    open_in_stream(@tables, patches, proposal, later)
+      <= open_in_stream(@tables, patches, proposal, year)
+  } by {
+    prove every patch in patches {
+      open_in_cell(@tables, patch, proposal, later) <= open_in_cell(@tables, patch, proposal, year)
+    } by {
+      sum_le(
+        patch.marks,
+        mark => @tables.open_parts(mark, later),
+        mark => @tables.open_parts(mark, year),
+      )
+    }
+  }
+}
+
+// Putting work off until nearer to a year never leaves less open in that year.
+pub proof fn Land.delay_counts_more(self, basin: Basin, work: Mark, delayed: Mark, year: Year) {
+  require work.kind == delayed.kind, work.year <= delayed.year <= year
+  claim @open_in_basin(basin, work, year) <= @open_in_basin(basin, delayed, year)
+}
+
+// The most of a basin that's open at once, and the first year in which it is.
+pub data Peak { year: Year, open: Int }
+
+// Returns each basin's peak over `from` and all the years after it.
+pub fn Land.peaks(self, basins: [Basin], proposal: Mark?, from: Year) -> List<Peak> {
+  require basins.all(basin => basin.first <= basin.end <= @streams.size)
+  require if proposal is some(mark) { mark.year <= from }
+  claim result.size == basins.size
+  claim every at, basin in basins { @is_peak(result[at], basin, proposal, from) }
+
+  last = @last_disturbed(from)
+  var peaks = @open_areas(basins, proposal, from).map(open => Peak { year: from, open })
+  for year in from + 1..last + 1 {
+    invariant peaks.size == basins.size
+    invariant every at, basin in basins {
+      peaks[at].year >= from and peaks[at].open == @open_in_basin(basin, proposal, peaks[at].year)
+    }
+
+    invariant every at, basin in basins {
+      every done: Year {
+        if from <= done < year { @open_in_basin(basin, proposal, done) <= peaks[at].open }
+      }
+    }
+
+    areas = @open_areas(basins, proposal, year)
+    peaks = List.filled_by(basins.size, at => {
+      if areas[at] > peaks[at].open { Peak { year, open: areas[at] } } else { peaks[at] }
+    })
+  }
+
+  prove every basin in basins {
+    every later: Year {
+      if later >= last {
+        @open_in_basin(basin, proposal, later) <= @open_in_basin(basin, proposal, last)
+      }
+    }
+  } by {
+    @only_regrows(basin, proposal, last, later)
+  }
+
+  peaks
+}
+
+pub spec fn Land.is_peak(self, peak: Peak, basin: Basin, proposal: Mark?, from: Year) -> Bool {
+  peak.year >= from
+    and peak.open == @open_in_basin(basin, proposal, peak.year)
+    and every year: Year {
+      if year >= from { @open_in_basin(basin, proposal, year) <= peak.open }
+    }
+}

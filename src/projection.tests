@@ -22,3 +22,14 @@ test "a basin counts its tributaries, and a proposal counts only on its own cell
   expect land.open_areas(basins, Mark { kind: :harvest, year: 2030 }, 2031)
     == [24_000, 20_000, 2000]
 }
+
+test "a peak may come long after the first year, and of equal years it's the first" {
+  planned = Patch { cells: 2, marks: [Mark { kind: :harvest, year: 2090 }], is_proposed: false }
+  road = Patch { cells: 1, marks: [Mark { kind: :road, year: 2040 }], is_proposed: false }
+  land = Land { tables, streams: [[planned], [road]] }
+  basins = [basin(0, 2), basin(1, 2)]
+  expect land.peaks(basins, none, 2030)
+    == [Peak { year: 2090, open: 21_000 }, Peak { year: 2040, open: 1000 }]
+  expect land.peaks(basins, none, 2091)
+    == [Peak { year: 2091, open: 13_000 }, Peak { year: 2091, open: 1000 }]
+}
