@@ -121,6 +121,15 @@ pub fn Drainage.index_of(self, cell: Cell) -> Size? {
   if @stream_of[index] is none { none } else { index }
 }
 
+// Fails with 400 if a cell is outside the grid. One that's inside it needn't feed a stream.
+pub fn Drainage.check_on_grid(self, cells: [Cell]) {
+  for (row, column) in cells {
+    if row >= @rows or column >= @columns {
+      fail error.bad_request("the cell [{row},{column}] is outside the grid", code: "off_map")
+    }
+  }
+}
+
 pub fn Drainage.basin_named(self, name: Str) -> read Basin? {
   @basins.first_where(basin => basin.stream.name == name)
 }

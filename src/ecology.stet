@@ -11,10 +11,8 @@ pub fn add_routes(edit router: http.Router<Text>) {
 
   // allow(mass-assignment): the ecologists supply every field of the tables.
   router.write("PUT /regrowth", set_regrowth)
-  router.with(http.Options { max_body: 32 << 20, cpu: 5s }, group => {
-    group.read("GET /map", show_map)
-    group.write("PUT /map", set_map)
-  })
+  router.read("GET /map", show_map)
+  router.write("PUT /map", set_map)
 }
 
 fn show_regrowth(_: SignedIn<Text>) -> regrowth.Tables { database.state().regrowth_tables() }

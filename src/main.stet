@@ -10,13 +10,20 @@ import server/http
 import server/members
 import server/saved_state
 import ./accounts
+import ./disturbances
 import ./ecology
 import ./roles { Role }
 import ./state { database }
 
 fn add_routes(edit router: http.Router<Text>) {
   accounts.add_routes(edit router)
-  ecology.add_routes(edit router)
+
+  // A request here may list every cell of the largest grid.
+  router.with(http.Options { max_body: 32 << 20, cpu: 5s }, group => {
+    ecology.add_routes(edit group)
+    disturbances.add_routes(edit group)
+  })
+
   router.health("/healthz", () => true)
 }
 

@@ -99,3 +99,60 @@ test "the map reads back, and a bad one leaves it as it was" {
     expect eve.get("/map").text_at("streams.1.flows_into") == "Salmon River"
   })
 }
+
+data Department {
+  council: TestClient,
+  ecologist: TestClient,
+  forester: TestClient,
+  contractor: TestClient,
+}
+
+// Makes a person for each role, and supplies `map` and some tables.
+fn department() -> Department {
+  ecologist = joined("eve", :ecologist)
+  tables = `{"harvest":[100,60,20,0],"road":[100],"fire":[100,100,50,0]}`
+  expect ecologist.put("/map", map).status() == 204
+  expect ecologist.put("/regrowth", tables).status() == 204
+  Department {
+    council: joined("cal", :council),
+    ecologist,
+    forester: joined("fay", :forester),
+    contractor: joined("con", :contractor),
+  }
+}
+
+// Returns a request's body. `cells` is the inside of a JSON list.
+fn at(year: Int, cells: Str) -> Text { "\{\"year\":{year},\"cells\":[{cells}]}" }
+
+fn kind_at(kind: Str, year: Int, cells: Str) -> Text {
+  "\{\"kind\":\"{kind}\",\"year\":{year},\"cells\":[{cells}]}"
+}
+
+test "a fire is recorded with each of its cells once, even one that feeds no stream" {
+  with_server(() => {
+    Department { forester, contractor, .. } = department()
+    id = forester.post("/fires", at(2027, "[2,4],[0,1],[0,1]")).text_at("id")
+    fire = contractor.get("/disturbances/{id}")
+    expect fire.json_at("cells") == "[[0,1],[2,4]]" and fire.int_at("cell_count") == 2
+    expect fire.text_at("recorded.by") == "fay" and fire.text_at("basis") == "observed"
+
+    expect forester.post("/fires", at(2028, "[0,0]")).text_at("error") == "bad_year"
+    expect forester.post("/fires", at(2027, "[3,0]")).text_at("error") == "off_map"
+    expect forester.post("/fires", at(2027, "")).status() == 400
+    expect contractor.post("/fires", at(2027, "[0,0]")).status() == 403
+  })
+}
+
+test "only an ecologist records past work, and the list comes in pages" {
+  with_server(() => {
+    Department { ecologist, forester, .. } = department()
+    expect forester.post("/history", kind_at("harvest", 2026, "[0,0]")).status() == 403
+    expect ecologist.post("/history", kind_at("road", 1950, "[0,0]")).status() == 201
+    expect ecologist.post("/history", kind_at("harvest", 2026, "[0,0]")).status() == 201
+
+    first = forester.get("/disturbances?limit=1")
+    second = forester.get("/disturbances?limit=1&from={first.text_at("next")}")
+    expect first.text_at("disturbances.0.kind") == "road"
+    expect second.text_at("disturbances.0.kind") == "harvest" and second.json_at("next") == "null"
+  })
+}

@@ -16,11 +16,12 @@ pub Role is Json
 pub fn role_of(rank: Int) -> Role? { Role.all.first_where(role => role.rank == rank) }
 
 // Everyone who is signed in may read whatever isn't listed here. The admin only manages accounts.
-pub type Action = supply_ecology
+pub type Action = supply_ecology | correct_history | record_fires
 
 pub table may(role: Role, action: Action) -> Bool {
-  :ecologist | :supply_ecology => true
-  _          | _               => false
+  :ecologist                          | :supply_ecology or :correct_history => true
+  :forester or :ecologist or :council | :record_fires                       => true
+  _                                   | _                                   => false
 }
 
 pub fn rank_may(rank: Int, action: Action) -> Bool {

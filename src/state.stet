@@ -1,8 +1,9 @@
 // The stored data, and the rules that every change to it has to pass.
 import server/saved_state { Tx }
 import server/store
-import ./drainage { Drainage }
-import ./regrowth
+import ./drainage { Cell, Drainage }
+import ./records { Disturbance, Signature }
+import ./regrowth { Mark }
 import ./roles { rank_may }
 
 // The key of the one row in a table that holds a single large value. As a plain field of State,
@@ -12,6 +13,7 @@ const current = "current"
 pub type State {
   drainage_row: store.Table<Text, Drainage> = store.Table(),
   regrowth_row: store.Table<Text, regrowth.Tables> = store.Table(),
+  pub readonly disturbances: store.Table<Text, Disturbance> = store.Table(),
 }
 
 pub State is store.Tables
@@ -33,12 +35,32 @@ pub fn State.set_regrowth_tables(edit self, take tables: regrowth.Tables) {
   @regrowth_row.put(current, tables)
 }
 
+pub fn State.add_observed(
+  edit self,
+  id: Str,
+  mark: Mark,
+  take cells: List<Cell>,
+  take recorded: Signature,
+) {
+  @disturbances.insert(id, Disturbance {
+    mark,
+    cells: Frozen.of(cells),
+    basis: :observed,
+    recorded,
+  })
+}
+
+// Whether someone of this rank may put such a disturbance on record.
+fn may_add(rank: Int, added: Disturbance) -> Bool {
+  rank_may(rank, :correct_history) or (added.mark.kind is :fire and rank_may(rank, :record_fires))
+}
+
 pub State is saved_state.Stored {
   keeps_members = true
 
   fn rules(before: State, after: State, edit tx: Tx) {
     // A new table won't compile until it's listed here.
-    State { drainage_row, regrowth_row } = after
+    State { drainage_row, regrowth_row, disturbances } = after
 
     is_ecologist = rank_may(tx.role, :supply_ecology)
     by_ecologist = regrowth_row.all_changes(before.regrowth_row, (_, _, _) => is_ecologist)
@@ -46,5 +68,13 @@ pub State is saved_state.Stored {
     kept_ecology =
       tx.keeps_rule("only ecologists change the grid and the regrowth tables", by_ecologist)
     proved require kept_ecology
+
+    by_right_role = disturbances.all_changes(before.disturbances, (_, was, now) => {
+      was is none and now is some(added) and may_add(tx.role, added)
+    })
+
+    kept_records =
+      tx.keeps_rule("a disturbance is added by the right role, and stays as it is", by_right_role)
+    proved require kept_records
   }
 }

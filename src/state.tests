@@ -18,3 +18,26 @@ test "only ecologists change the grid and the regrowth tables" {
   expect allowed_roles(State {}, state => state.set_regrowth_tables(regrowth.no_regrowth))
     == [:ecologist]
 }
+
+fn signed() -> Signature { Signature { by: "ann", at: Moment.epoch() } }
+
+fn observe(edit state: State, kind: regrowth.Kind) {
+  state.add_observed("1", Mark { kind, year: 1970 }, [(0, 0)], signed())
+}
+
+test "staff record fires, and only ecologists record work that wasn't approved" {
+  expect allowed_roles(State {}, state => observe(edit state, :fire))
+    == [:forester, :ecologist, :council]
+  expect allowed_roles(State {}, state => observe(edit state, each(:harvest, :road)))
+    == [:ecologist]
+}
+
+test "nobody rewrites or deletes a disturbance" {
+  var before = State {}
+  observe(edit before, :fire)
+  expect allowed_roles(before, state => state.disturbances.remove("1")) == []
+  expect allowed_roles(
+    before,
+    state => _ = state.disturbances.update("1", row => row.mark.year = 1900),
+  ) == []
+}
