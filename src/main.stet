@@ -10,6 +10,7 @@ import server/http
 import server/members
 import server/saved_state
 import ./accounts
+import ./basins
 import ./disturbances
 import ./ecology
 import ./roles { Role }
@@ -21,6 +22,7 @@ fn add_routes(edit router: http.Router<Text>) {
   // A request here may list every cell of the largest grid.
   router.with(http.Options { max_body: 32 << 20, cpu: 5s }, group => {
     ecology.add_routes(edit group)
+    basins.add_routes(edit group)
     disturbances.add_routes(edit group)
   })
 

@@ -156,3 +156,43 @@ test "only an ecologist records past work, and the list comes in pages" {
     expect second.text_at("disturbances.0.kind") == "harvest" and second.json_at("next") == "null"
   })
 }
+
+test "a fire is recorded even when it breaks a cap, and counts less as it regrows" {
+  with_server(() => {
+    Department { council, forester, contractor, .. } = department()
+    expect council.put("/caps/Salmon%20River", `{"percent":25}`).status() == 204
+    expect forester.post("/fires", at(2027, "[0,0],[0,1],[0,2],[1,0]")).status() == 201
+
+    basins = contractor.get("/basins")
+    expect basins.json_at("basins.0")
+      == `{"stream":"Salmon River","flows_into":null,"cells":10,`
+        + `"open_cells":4.0000,"open_percent":40.00,"peak_year":2027,"peak_cells":4.0000,`
+        + `"cap_percent":25.00,"room_cells":-1.5000}`
+    expect basins.json_at("basins.1.open_percent") == "60.00"
+    expect basins.json_at("basins.1.room_cells") == "null"
+    expect basins.json_at("basins.2.open_percent") == "0.00"
+    expect contractor.get("/basins?year=2029").json_at("basins.0.room_cells") == "0.5000"
+
+    expect forester.post("/fires", at(2027, "[0,0],[1,1]")).status() == 201
+    expect contractor.get("/basins").json_at("basins.0.open_cells") == "5.0000"
+  })
+}
+
+test "a cap stays on its stream through a new map, until the council lifts it" {
+  with_server(() => {
+    Department { council, ecologist, .. } = department()
+    expect council.put("/caps/Nowhere", `{"percent":20}`).status() == 404
+    expect ecologist.put("/caps/Creek", `{"percent":20}`).status() == 403
+    expect council.put("/caps/Creek", `{"percent":20}`).status() == 204
+
+    expect ecologist.put("/map", map.replace("2", "7")).status() == 204
+    expect council.get("/basins").json_at("basins.1.cap_percent") == "20.00"
+
+    renamed = map.replace("Creek", "Brook/Spring")
+    expect ecologist.put("/map", renamed).status() == 409
+    expect council.delete("/caps/Creek").status() == 204
+    expect council.delete("/caps/Creek").status() == 404
+    expect ecologist.put("/map", renamed).status() == 204
+    expect council.put("/caps/Brook%2FSpring", `{"percent":20}`).status() == 204
+  })
+}

@@ -2,9 +2,11 @@
 import server/saved_state { Tx }
 import server/store
 import ./drainage { Cell, Drainage }
+import ./forest { Forest }
 import ./records { Disturbance, Signature }
-import ./regrowth { Mark }
+import ./regrowth { Mark, Percent }
 import ./roles { rank_may }
+import ./survey { Footprint }
 
 // The key of the one row in a table that holds a single large value. As a plain field of State,
 // the value would be copied by every change.
@@ -13,6 +15,7 @@ const current = "current"
 pub type State {
   drainage_row: store.Table<Text, Drainage> = store.Table(),
   regrowth_row: store.Table<Text, regrowth.Tables> = store.Table(),
+  pub caps: store.Table<Text, Percent> = store.Table(),  // by the stream's name
   pub readonly disturbances: store.Table<Text, Disturbance> = store.Table(),
 }
 
@@ -33,6 +36,22 @@ pub fn State.regrowth_tables(self) -> regrowth.Tables {
 
 pub fn State.set_regrowth_tables(edit self, take tables: regrowth.Tables) {
   @regrowth_row.put(current, tables)
+}
+
+pub fn State.forest(self) -> Forest {
+  Forest {
+    drainage: @drainage(),
+    tables: @regrowth_tables(),
+    footprints: @disturbances.all()
+      .values()
+      .map(row => Footprint { mark: row.mark, cells: row.cells }),
+    caps: @caps.all().to_map(),
+  }
+}
+
+fn State.has_every_capped_stream(self) -> Bool {
+  names = Set.of(@drainage().basins.map<Text>(basin => basin.stream.name))
+  @caps.all().keys().all(name => names.has(name))
 }
 
 pub fn State.add_observed(
@@ -60,7 +79,19 @@ pub State is saved_state.Stored {
 
   fn rules(before: State, after: State, edit tx: Tx) {
     // A new table won't compile until it's listed here.
-    State { drainage_row, regrowth_row, disturbances } = after
+    State { drainage_row, regrowth_row, caps, disturbances } = after
+
+    is_council = rank_may(tx.role, :govern)
+    by_council = caps.all_changes(before.caps, (_, _, _) => is_council)
+    kept_council = tx.keeps_rule("only the council changes caps", by_council)
+    proved require kept_council
+
+    // Otherwise an ecologist could lift a cap by renaming its stream.
+    tx.guard_rule(
+      "a new map has every capped stream",
+      drainage_row.all_changes(before.drainage_row, (_, _, _) => after.has_every_capped_stream()),
+      message: "The map leaves out a stream that has a cap. The council has to lift that first.",
+    )
 
     is_ecologist = rank_may(tx.role, :supply_ecology)
     by_ecologist = regrowth_row.all_changes(before.regrowth_row, (_, _, _) => is_ecologist)

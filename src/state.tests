@@ -41,3 +41,11 @@ test "nobody rewrites or deletes a disturbance" {
     state => _ = state.disturbances.update("1", row => row.mark.year = 1900),
   ) == []
 }
+
+test "only the council changes caps" {
+  var capped = State {}
+  capped.caps.put("Creek", 20)
+  expect allowed_roles(State {}, state => state.caps.put("Creek", 20)) == [:council]
+  expect allowed_roles(capped, state => state.caps.put("Creek", 90)) == [:council]
+  expect allowed_roles(capped, state => state.caps.remove("Creek")) == [:council]
+}

@@ -1,0 +1,94 @@
+// The routes for the council's caps, and for how each basin stands against its own.
+import error
+import json { Json }
+import server/http { Request, Response, SignedIn, WithSlashes }
+import server/verbs { Verbs }
+import ./access
+import ./caps { Cap }
+import ./drainage { Basin }
+import ./projection { Peak }
+import ./records
+import ./regrowth { Percent, Year }
+import ./state { database }
+
+pub fn add_routes(edit router: http.Router<Text>) {
+  router.read("GET /basins", list)
+  router.write("PUT /caps/:stream*", set_cap)
+  router.write("DELETE /caps/:stream*", lift_cap)
+}
+
+// An area in cells, whose unit is one part of a cell.
+pub type Cells = Decimal(4)
+
+type Hundredths = Decimal(2)
+
+data AsOf is http.Query { year: Year? = none }
+
+// The peak and the room are over `year` and all the years after it.
+data BasinView {
+  stream: Text,
+  flows_into: Text?,
+  cells: Int,
+  open_cells: Cells,
+  open_percent: Hundredths,
+  peak_year: Year,
+  peak_cells: Cells,
+  cap_percent: Percent?,
+  room_cells: Cells?,
+}
+
+data Basins { year: Year, basins: List<BasinView> }
+Basins is Json { writes_null = true }
+BasinView is Json { writes_null = true }
+
+fn list(_: SignedIn<Text>, request: Request, as_of: AsOf) -> Basins {
+  year = as_of.year else records.year_of(Clock.now())
+  database.read(request, state => {
+    forest = state.forest()
+    (land, basins) = (forest.land([]), forest.drainage.basins[..])
+    (open, peaks) = (land.open_areas(basins, none, year), land.peaks(basins, none, year))
+    views = List.filled_by(
+      basins.size,
+      at => view(basins[at], forest.cap_on(basins[at]), open[at], peaks[at]),
+    )
+    Basins { year, basins: views }
+  })
+}
+
+fn view(basin: Basin, cap: Cap?, open: Int, peak: Peak) -> BasinView {
+  BasinView {
+    stream: basin.stream.name,
+    flows_into: basin.stream.flows_into,
+    cells: basin.cells,
+    open_cells: Cells.units(open),
+    // This rounds up, so that a basin that's over its cap never looks as if it were within it.
+    open_percent: Hundredths.units(open.ceil_div(basin.cells)),
+    peak_year: peak.year,
+    peak_cells: Cells.units(peak.open),
+    cap_percent: cap?.percent,
+    room_cells: cap.map(capped => Cells.units(capped.allowance() - peak.open)),
+  }
+}
+
+data NewCap is Json { percent: Percent }
+
+fn set_cap(caller: SignedIn<Text>, request: Request, stream: WithSlashes, new: NewCap) -> Response {
+  database.write(request, caller, (state, tx) => {
+    access.permit(tx.role, :govern)
+    if state.drainage().basin_named(stream.text) is none {
+      fail error.not_found("the map has no such stream")
+    }
+
+    state.caps.put(stream.text, new.percent)
+    http.empty(204)
+  })
+}
+
+fn lift_cap(caller: SignedIn<Text>, request: Request, stream: WithSlashes) -> Response {
+  database.write(request, caller, (state, tx) => {
+    access.permit(tx.role, :govern)
+    if not state.caps.has(stream.text) { fail error.not_found("that stream has no cap") }
+    state.caps.remove(stream.text)
+    http.empty(204)
+  })
+}
