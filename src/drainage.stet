@@ -121,6 +121,23 @@ pub fn Drainage.index_of(self, cell: Cell) -> Size? {
   if @stream_of[index] is none { none } else { index }
 }
 
+// Returns the position in `basins` of the stream that this cell feeds directly.
+pub fn Drainage.stream_fed_by(self, cell: Cell) -> Size? {
+  Int(try @stream_of[try @index_of(cell)])
+}
+
+// Fails with 400 if a cell feeds no stream, since no cap could then be checked for it.
+pub fn Drainage.check_in_watersheds(self, cells: [Cell]) {
+  for (row, column) in cells {
+    if @index_of((row, column)) is none {
+      fail error.bad_request(
+        "the cell [{row},{column}] feeds no stream on the map",
+        code: "off_map",
+      )
+    }
+  }
+}
+
 // Fails with 400 if a cell is outside the grid. One that's inside it needn't feed a stream.
 pub fn Drainage.check_on_grid(self, cells: [Cell]) {
   for (row, column) in cells {

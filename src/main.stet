@@ -13,6 +13,7 @@ import ./accounts
 import ./basins
 import ./disturbances
 import ./ecology
+import ./proposals
 import ./roles { Role }
 import ./state { database }
 
@@ -24,6 +25,7 @@ fn add_routes(edit router: http.Router<Text>) {
     ecology.add_routes(edit group)
     basins.add_routes(edit group)
     disturbances.add_routes(edit group)
+    proposals.add_routes(edit group)
   })
 
   router.health("/healthz", () => true)

@@ -1,5 +1,6 @@
 // These tests run the real server on a simulated network, disk and clock, from March 2027.
 import json
+import tasks
 import server/scenarios { Reply, TestClient, anonymous, as_user, kill, start }
 
 with scenarios
@@ -194,5 +195,84 @@ test "a cap stays on its stream through a new map, until the council lifts it" {
     expect council.delete("/caps/Creek").status() == 404
     expect ecologist.put("/map", renamed).status() == 204
     expect council.put("/caps/Brook%2FSpring", `{"percent":20}`).status() == 204
+  })
+}
+
+// In this department, 3 of Salmon River's 10 cells may be open at once, and 2 of Creek's 5.
+fn capped_department() -> Department {
+  people = department()
+  expect people.council.put("/caps/Salmon%20River", `{"percent":30}`).status() == 204
+  expect people.council.put("/caps/Creek", `{"percent":40}`).status() == 204
+  people
+}
+
+test "a harvest that fits is approved, with the room that's left in each basin downstream" {
+  with_server(() => {
+    Department { forester, contractor, .. } = capped_department()
+    expected = `{"verdict":"fits","first_year":2028,"basins":[`
+      + `{"stream":"Salmon River","cap_percent":30.00,"tightest_year":2028,"room_cells":2.0000},`
+      + `{"stream":"Creek","cap_percent":40.00,"tightest_year":2028,"room_cells":1.0000}]}`
+    expect contractor.post("/checks", at(2028, "[0,0]")).body == expected
+    expect contractor.post("/proposals", at(2028, "[0,0]")).status() == 403
+    expect contractor.get("/disturbances").int_at("disturbances.size") == 0
+
+    approved = forester.post("/proposals", at(2028, "[0,0],[0,0]"))
+    expect approved.status() == 201 and approved.json_at("basins.1.room_cells") == "1.0000"
+    expect contractor.get("/disturbances/{approved.text_at("id")}").text_at("basis") == "approved"
+
+    expect forester.post("/checks", at(2028, "[1,0]")).int_at("basins.size") == 1
+    expect forester.post("/proposals", at(2028, "[2,0],[2,1],[2,2],[2,3]")).status() == 201
+  })
+}
+
+test "a harvest that fits its own creek but not the river is told the first year that fits" {
+  with_server(() => {
+    Department { forester, .. } = capped_department()
+    expect forester.post("/proposals", at(2028, "[1,0],[1,1],[1,2]")).status() == 201
+
+    refused = forester.post("/proposals", at(2028, "[0,0],[0,1]"))
+    expect refused.status() == 409 and refused.text_at("error") == "over_cap"
+    expect refused.json_at("basins.0.room_cells") == "-2.0000"
+    expect refused.json_at("basins.1.room_cells") == "0.0000"
+    expect refused.int_at("first_year") == 2030
+
+    expect forester.post("/proposals", at(2029, "[0,0],[0,1]")).status() == 409
+    expect forester.post("/proposals", at(2030, "[0,0],[0,1]")).status() == 201
+    expect forester.get("/disturbances").int_at("disturbances.size") == 2
+  })
+}
+
+test "a road has to fit too, and since it never regrows, it can rule a harvest out for good" {
+  with_server(() => {
+    Department { forester, .. } = capped_department()
+    expect forester.post("/proposals", kind_at("road", 2027, "[0,0],[0,1],[0,2]")).status() == 409
+    expect forester.post("/proposals", kind_at("road", 2027, "[0,0],[0,1]")).status() == 201
+    expect forester.post("/proposals", at(2027, "[0,2]")).json_at("first_year") == "null"
+  })
+}
+
+test "a proposal that can't be judged is refused" {
+  with_server(() => {
+    Department { forester, .. } = capped_department()
+    for path in ["/checks", "/proposals"] {
+      expect forester.post(path, at(2026, "[0,0]")).text_at("error") == "bad_year"
+      expect forester.post(path, at(2128, "[0,0]")).text_at("error") == "bad_year"
+      expect forester.post(path, at(2127, "[0,0]")).text_at("verdict") == "fits"
+      expect forester.post(path, at(2027, "[2,4]")).text_at("error") == "off_map"
+      expect forester.post(path, at(2027, "[0,5]")).text_at("error") == "off_map"
+      expect forester.post(path, at(2027, "[0,-1]")).status() == 400
+      expect forester.post(path, kind_at("fire", 2027, "[0,0]")).status() == 400
+    }
+  })
+}
+
+test "of three proposals at once for the last of the room, only one is approved" {
+  with_server(() => {
+    Department { forester, .. } = capped_department()
+    statuses = simulate(only: [], () => tasks.map_index(3, column => {
+      forester.post("/proposals", at(2028, "[0,{column}],[1,{column}]")).status()
+    }))
+
+    expect statuses.sorted() == [201, 409, 409]
   })
 }

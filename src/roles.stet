@@ -16,11 +16,12 @@ pub Role is Json
 pub fn role_of(rank: Int) -> Role? { Role.all.first_where(role => role.rank == rank) }
 
 // Everyone who is signed in may read whatever isn't listed here. The admin only manages accounts.
-pub type Action = govern | supply_ecology | correct_history | record_fires
+pub type Action = govern | supply_ecology | correct_history | plan_work | record_fires
 
 pub table may(role: Role, action: Action) -> Bool {
   :council                            | :govern                             => true
   :ecologist                          | :supply_ecology or :correct_history => true
+  :forester                           | :plan_work                          => true
   :forester or :ecologist or :council | :record_fires                       => true
   _                                   | _                                   => false
 }

@@ -2,9 +2,9 @@
 import server/saved_state { Tx }
 import server/store
 import ./drainage { Cell, Drainage }
-import ./forest { Forest }
+import ./forest { Answer, Forest }
 import ./records { Disturbance, Signature }
-import ./regrowth { Mark, Percent }
+import ./regrowth { Mark, Percent, Year }
 import ./roles { rank_may }
 import ./survey { Footprint }
 
@@ -54,6 +54,39 @@ fn State.has_every_capped_stream(self) -> Bool {
   @caps.all().keys().all(name => names.has(name))
 }
 
+// This is the only way that work is approved. It judges and saves in one change, so two proposals
+// can't both be given the same room.
+pub fn State.approve_if_it_fits(
+  edit self,
+  id: Str,
+  work: Mark,
+  take cells: List<Cell>,
+  last_year: Year,
+  take recorded: Signature,
+) -> Answer {
+  claim (result.verdict is :fits) == (old self).forest().fits_caps(work, old cells)
+  claim if result.verdict is :fits {
+    @disturbances.differs_only_at(old @disturbances, id)
+      and @disturbances.row(id) is some(saved)
+      and saved.mark == work
+      and saved.cells.value == old cells
+  } else {
+    identical(self, old self)
+  }
+
+  answer = @forest().judge(work, cells, last_year)
+  if answer.verdict is :fits {
+    @disturbances.insert(id, Disturbance {
+      mark: work,
+      cells: Frozen.of(cells),
+      basis: :approved,
+      recorded,
+    })
+  }
+
+  answer
+}
+
 pub fn State.add_observed(
   edit self,
   id: Str,
@@ -71,7 +104,11 @@ pub fn State.add_observed(
 
 // Whether someone of this rank may put such a disturbance on record.
 fn may_add(rank: Int, added: Disturbance) -> Bool {
-  rank_may(rank, :correct_history) or (added.mark.kind is :fire and rank_may(rank, :record_fires))
+  match (added.basis, added.mark.kind) {
+    (:approved, _) => rank_may(rank, :plan_work)
+    (:observed, :fire) => rank_may(rank, :record_fires)
+    (:observed, :harvest | :road) => rank_may(rank, :correct_history)
+  }
 }
 
 pub State is saved_state.Stored {

@@ -49,3 +49,11 @@ test "only the council changes caps" {
   expect allowed_roles(capped, state => state.caps.put("Creek", 90)) == [:council]
   expect allowed_roles(capped, state => state.caps.remove("Creek")) == [:council]
 }
+
+fn approve(edit state: State, year: Year) {
+  _ = state.approve_if_it_fits("1", Mark { kind: :harvest, year }, [(0, 0)], 2070, signed())
+}
+
+test "only foresters get work approved" {
+  expect allowed_roles(State {}, state => approve(edit state, 1970)) == [:forester]
+}
