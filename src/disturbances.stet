@@ -6,7 +6,7 @@ import server/saved_state { Tx }
 import server/verbs { Verbs }
 import ./access
 import ./drainage { Cell }
-import ./records { Basis, Disturbance, SentCells, Signature }
+import ./records { Basis, Disturbance, Recorded, SentCells, Signature, Wanted }
 import ./regrowth { Kind, Mark, Year }
 import ./state { database, State }
 
@@ -36,8 +36,6 @@ fn record_past_work(caller: SignedIn<Text>, request: Request, past: PastWork) ->
   })
 }
 
-data Recorded is Json { id: Text }
-
 // This doesn't look at the caps or the protected areas, so nothing about them can refuse a fire.
 fn record(edit state: State, edit tx: Tx, mark: Mark, cells: [Cell]) -> Response {
   error.check(mark.year <= records.year_of(tx.now), "that year is still to come", code: "bad_year")
@@ -63,8 +61,6 @@ fn entry(id: Str, disturbance: Disturbance) -> Entry {
   Entry { id, kind: mark.kind, year: mark.year, basis, recorded, cell_count: cells.size }
 }
 
-type PageSize = Int where 1 <= it <= 1000
-data Wanted is http.Query { from: Text = "", limit: PageSize = 100 }
 data Entries { disturbances: List<Entry>, next: Text? }
 Entries is Json { writes_null = true }
 

@@ -11,6 +11,7 @@ pub data Forest {
   tables: Tables,
   footprints: List<Footprint>,
   caps: Map<Text, Percent>,
+  protected: Set<Cell>,
 }
 
 // Returns the land with every disturbance on it, and with these cells marked as proposed.
@@ -54,7 +55,7 @@ fn has_between(sorted: [Size], first: Size, end: Size) -> Bool {
 }
 
 // `first_year` is the first later one that fits, or none if there's none up to the planning limit.
-pub type Verdict = fits | over_cap(first_year: Year?)
+pub type Verdict = fits | over_cap(first_year: Year?) | protected(cells: List<Cell>)
 
 pub data Answer { verdict: Verdict, rooms: List<Room> }
 
@@ -62,10 +63,15 @@ pub spec fn Forest.fits_caps(self, work: Mark, cells: [Cell]) -> Bool {
   caps.fits(@land(cells), @caps_below(cells), work)
 }
 
+pub spec fn Forest.allows(self, work: Mark, cells: [Cell]) -> Bool {
+  @fits_caps(work, cells) and every cell in cells { not @protected.has(cell) }
+}
+
 // Judges a harvest or a road on these cells, which could be put off until `last_year` at most.
 pub fn Forest.judge(self, work: Mark, cells: [Cell], last_year: Year) -> Answer {
   require work.year <= last_year
-  claim (result.verdict is :fits) == @fits_caps(work, cells)
+  claim (result.verdict is :fits) == @allows(work, cells)
+  claim (result.verdict is :protected(_)) == cells.any(cell => @protected.has(cell))
   claim if result.verdict is :over_cap(first_year) {
     (first_year is none
         or (first_year is some(first)
@@ -85,9 +91,10 @@ pub fn Forest.judge(self, work: Mark, cells: [Cell], last_year: Year) -> Answer 
   claim if result.verdict is :fits { result.rooms.all(room => room.parts >= 0) }
 
   (land, below) = (@land(cells), @caps_below(cells))
+  rooms = caps.rooms(land, below, work)
+  protected = cells.filter(cell => @protected.has(cell))
+  if not protected.is_empty() { return Answer { verdict: :protected(protected), rooms } }
+
   first_year = caps.first_year_that_fits(land, below, work.kind, work.year, last_year)
-  Answer {
-    verdict: if first_year == work.year { :fits } else { :over_cap(first_year) },
-    rooms: caps.rooms(land, below, work),
-  }
+  Answer { verdict: if first_year == work.year { :fits } else { :over_cap(first_year) }, rooms }
 }

@@ -8,14 +8,20 @@ import server/auth
 import server/config
 import server/http
 import server/members
+import server/private_rows
 import server/saved_state
+import ./access
 import ./accounts
 import ./basins
 import ./disturbances
 import ./ecology
 import ./proposals
+import ./protection
 import ./roles { Role }
 import ./state { database }
+
+// No other code can look inside a stored reason.
+claim never uses private_rows.read_as except [access.reason_shown_to]
 
 fn add_routes(edit router: http.Router<Text>) {
   accounts.add_routes(edit router)
@@ -26,6 +32,7 @@ fn add_routes(edit router: http.Router<Text>) {
     basins.add_routes(edit group)
     disturbances.add_routes(edit group)
     proposals.add_routes(edit group)
+    protection.add_routes(edit group)
   })
 
   router.health("/healthz", () => true)

@@ -2,6 +2,7 @@
 import json
 import tasks
 import server/scenarios { Reply, TestClient, anonymous, as_user, kill, start }
+import server/two_worlds
 
 with scenarios
 
@@ -274,5 +275,60 @@ test "of three proposals at once for the last of the room, only one is approved"
     }))
 
     expect statuses.sorted() == [201, 409, 409]
+  })
+}
+
+fn protect(council: TestClient, cells: Str, reason: Str) -> Reply {
+  council.post("/protected-areas", "\{\"cells\":[{cells}],\"reason\":{json.quote(reason)}}")
+}
+
+test "no work is approved in a protected area until the council lifts it, but a fire is recorded" {
+  with_server(() => {
+    Department { council, forester, .. } = capped_department()
+    expect protect(forester, "[0,1]", "burial ground").status() == 403
+    expect protect(council, "[9,9]", "burial ground").status() == 400
+    id = protect(council, "[0,1],[2,4]", "burial ground").text_at("id")
+
+    for kind in ["harvest", "road"] {
+      refused = forester.post("/proposals", kind_at(kind, 2040, "[0,0],[0,1]"))
+      expect refused.status() == 409 and refused.text_at("error") == "protected"
+      expect refused.json_at("protected_cells") == "[[0,1]]"
+        and refused.json_at("first_year") == "null"
+    }
+
+    expect forester.post("/fires", at(2027, "[0,1]")).status() == 201
+    expect council.delete("/protected-areas/{id}").status() == 204
+    expect council.delete("/protected-areas/{id}").status() == 404
+    expect forester.post("/proposals", at(2040, "[0,0],[0,1]")).status() == 201
+  })
+}
+
+test "staff are shown why an area is protected, and contractors only where it is" {
+  with_server(() => {
+    Department { council, ecologist, forester, contractor } = department()
+    id = protect(council, "[0,1]", "burial ground").text_at("id")
+    for path in ["/protected-areas", "/protected-areas/{id}"] {
+      for staff in [council, ecologist, forester] {
+        expect staff.get(path).contains("burial ground")
+      }
+
+      for other in [contractor, log_in("admin")] { expect not other.get(path).contains("reason") }
+    }
+
+    expect contractor.get("/protected-areas/{id}").json_at("cells") == "[[0,1]]"
+  })
+}
+
+// This runs in two worlds that differ only in the reason, and tries every route in both.
+test "nothing that a contractor is sent depends on why an area is protected" {
+  two_worlds.run(with_server, worlds => {
+    Department { council, contractor, .. } = capped_department()
+    _ = worlds.secretly_either(
+      owner: council,
+      outsiders: [contractor, anonymous()],
+      () => protect(council, "[0,1]", "burial ground"),
+      () => protect(council, "[0,1]", "eagles nest here in most years"),
+    )
+    expect contractor.post("/checks", at(2030, "[0,1]")).text_at("verdict") == "protected"
   })
 }

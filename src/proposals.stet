@@ -5,6 +5,7 @@ import server/http { Request, Response, SignedIn }
 import server/verbs { Verbs }
 import ./access
 import ./basins { Cells }
+import ./drainage { Cell }
 import ./forest { Answer }
 import ./records { SentCells }
 import ./regrowth { Kind, Mark, Percent, Year }
@@ -79,6 +80,7 @@ data AnswerView is Json {
   error: Text? = none,
   verdict: Text,
   first_year: Year??,
+  protected_cells: List<Cell>? = none,
   basins: List<RoomView>,
 }
 
@@ -95,6 +97,12 @@ fn view(answer: Answer, year: Year) -> AnswerView {
     :over_cap(first_year) => AnswerView {
       verdict: "over_cap",
       first_year: some(first_year),
+      basins,
+    }
+    :protected(cells) => AnswerView {
+      verdict: "protected",
+      first_year: some(none),
+      protected_cells: cells,
       basins,
     }
   }

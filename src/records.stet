@@ -1,6 +1,8 @@
-// What the department has on record. None of it is hidden from anyone who is signed in.
+// What the department has on record, and the shapes that its routes share.
 import json { Json }
 import time
+import server/http
+import server/private_rows { Private }
 import server/saved_state { Tx }
 import ./drainage { Cell }
 import ./regrowth { Mark, Year }
@@ -23,6 +25,11 @@ pub Basis is Json
 
 pub data Disturbance { mark: Mark, cells: Frozen<List<Cell>>, basis: Basis, recorded: Signature }
 
+pub type Reason = Text where not it.is_blank() and it.size <= 10_000, "must have 1 to 10,000 bytes"
+
+// An area has no name and no signature, since either might hint at its reason.
+pub data ProtectedArea { cells: Frozen<List<Cell>>, reason: Private<Reason> }
+
 pub type SentCells = List<Cell> where not it.is_empty(), "must have at least one cell"
 
 // Returns the cells in order, with each one once.
@@ -31,3 +38,10 @@ pub fn distinct(cells: [Cell]) -> List<Cell> {
   sorted.dedup()
   sorted
 }
+
+// The reply to a request that adds a record.
+pub data Recorded is Json { id: Text }
+
+// The page of a list that a request asks for.
+pub data Wanted is http.Query { from: Text = "", limit: PageSize = 100 }
+pub type PageSize = Int where 1 <= it <= 1000

@@ -16,13 +16,13 @@ pub Role is Json
 pub fn role_of(rank: Int) -> Role? { Role.all.first_where(role => role.rank == rank) }
 
 // Everyone who is signed in may read whatever isn't listed here. The admin only manages accounts.
-pub type Action = govern | supply_ecology | correct_history | plan_work | record_fires
+pub type Action = govern | supply_ecology | correct_history | plan_work | record_fires | see_reasons
 
 pub table may(role: Role, action: Action) -> Bool {
   :council                            | :govern                             => true
   :ecologist                          | :supply_ecology or :correct_history => true
   :forester                           | :plan_work                          => true
-  :forester or :ecologist or :council | :record_fires                       => true
+  :forester or :ecologist or :council | :record_fires or :see_reasons       => true
   _                                   | _                                   => false
 }
 

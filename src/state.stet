@@ -3,7 +3,7 @@ import server/saved_state { Tx }
 import server/store
 import ./drainage { Cell, Drainage }
 import ./forest { Answer, Forest }
-import ./records { Disturbance, Signature }
+import ./records { Disturbance, ProtectedArea, Signature }
 import ./regrowth { Mark, Percent, Year }
 import ./roles { rank_may }
 import ./survey { Footprint }
@@ -16,6 +16,7 @@ pub type State {
   drainage_row: store.Table<Text, Drainage> = store.Table(),
   regrowth_row: store.Table<Text, regrowth.Tables> = store.Table(),
   pub caps: store.Table<Text, Percent> = store.Table(),  // by the stream's name
+  pub protected_areas: store.Table<Text, ProtectedArea> = store.Table(),
   pub readonly disturbances: store.Table<Text, Disturbance> = store.Table(),
 }
 
@@ -46,7 +47,20 @@ pub fn State.forest(self) -> Forest {
       .values()
       .map(row => Footprint { mark: row.mark, cells: row.cells }),
     caps: @caps.all().to_map(),
+    protected: @protected_cells(),
   }
+}
+
+fn State.protected_cells(self) -> Set<Cell> {
+  claim every id: Text {
+    if @protected_areas.row(id) is some(area) {
+      every cell in area.cells.value { result.has(cell) }
+    }
+  }
+
+  var cells = Set<Cell>()
+  for area in @protected_areas.all().values() { cells.extend(area.cells.value) }
+  cells
 }
 
 fn State.has_every_capped_stream(self) -> Bool {
@@ -64,7 +78,13 @@ pub fn State.approve_if_it_fits(
   last_year: Year,
   take recorded: Signature,
 ) -> Answer {
-  claim (result.verdict is :fits) == (old self).forest().fits_caps(work, old cells)
+  claim (result.verdict is :fits) == (old self).forest().allows(work, old cells)
+  claim every area_id: Text {
+    if result.verdict is :fits and @protected_areas.row(area_id) is some(area) {
+      every cell in old cells { not area.cells.has(cell) }
+    }
+  }
+
   claim if result.verdict is :fits {
     @disturbances.differs_only_at(old @disturbances, id)
       and @disturbances.row(id) is some(saved)
@@ -116,11 +136,12 @@ pub State is saved_state.Stored {
 
   fn rules(before: State, after: State, edit tx: Tx) {
     // A new table won't compile until it's listed here.
-    State { drainage_row, regrowth_row, caps, disturbances } = after
+    State { drainage_row, regrowth_row, caps, protected_areas, disturbances } = after
 
     is_council = rank_may(tx.role, :govern)
     by_council = caps.all_changes(before.caps, (_, _, _) => is_council)
-    kept_council = tx.keeps_rule("only the council changes caps", by_council)
+      and protected_areas.all_changes(before.protected_areas, (_, _, _) => is_council)
+    kept_council = tx.keeps_rule("only the council changes caps and protected areas", by_council)
     proved require kept_council
 
     // Otherwise an ecologist could lift a cap by renaming its stream.

@@ -1,5 +1,6 @@
 // These tests break each rule in `State.rules` on purpose. The routes never do, so nothing else
 // would notice if a rule were weakened.
+import ./access
 import ./roles { Role }
 
 // Returns the roles that the rules let make this edit.
@@ -56,4 +57,16 @@ fn approve(edit state: State, year: Year) {
 
 test "only foresters get work approved" {
   expect allowed_roles(State {}, state => approve(edit state, 1970)) == [:forester]
+}
+
+test "only the council changes protected areas" {
+  area = ProtectedArea {
+    cells: Frozen.of<List<Cell>>([(0, 0)]),
+    reason: access.hide_reason("camas"),
+  }
+
+  var protected = State {}
+  protected.protected_areas.put("1", area)
+  expect allowed_roles(State {}, state => state.protected_areas.put("1", area)) == [:council]
+  expect allowed_roles(protected, state => state.protected_areas.remove("1")) == [:council]
 }
