@@ -1,4 +1,4 @@
-// The routes that record what has happened on the ground, and that list every disturbance.
+// The routes that record what has happened on the ground, and that list and withdraw disturbances.
 import error
 import json { Json }
 import server/http { Created, Reply, Request, Response, SignedIn }
@@ -15,6 +15,7 @@ pub fn add_routes(edit router: http.Router<Text>) {
   router.read("GET /disturbances/:id", show)
   router.write("POST /fires", record_fire)
   router.write("POST /history", record_past_work)
+  router.write("POST /disturbances/:id/withdraw", withdraw)
 }
 
 data NewFire is Json { year: Year, cells: SentCells }
@@ -45,6 +46,19 @@ fn record(edit state: State, edit tx: Tx, mark: Mark, cells: [Cell]) -> Response
   Created(Recorded { id }).respond()
 }
 
+fn withdraw(caller: SignedIn<Text>, request: Request, id: Str) -> Response {
+  database.write(request, caller, (state, tx) => {
+    disturbance = error.found(state.disturbances.get(id))
+    access.permit(tx.role, disturbance.action_to_withdraw(tx.now))
+    if disturbance.withdrawn is not none {
+      fail error.conflict("it's already withdrawn", code: "withdrawn")
+    }
+
+    state.withdraw(id, records.signature(tx))
+    http.empty(204)
+  })
+}
+
 // A list leaves out `cells`.
 data Entry is Json {
   id: Text,
@@ -52,13 +66,14 @@ data Entry is Json {
   year: Year,
   basis: Basis,
   recorded: Signature,
+  withdrawn: Signature?,
   cell_count: Int,
   cells: List<Cell>? = none,
 }
 
 fn entry(id: Str, disturbance: Disturbance) -> Entry {
-  Disturbance { mark, cells, basis, recorded } = disturbance
-  Entry { id, kind: mark.kind, year: mark.year, basis, recorded, cell_count: cells.size }
+  Disturbance { mark, cells, basis, recorded, withdrawn } = disturbance
+  Entry { id, kind: mark.kind, year: mark.year, basis, recorded, withdrawn, cell_count: cells.size }
 }
 
 data Entries { disturbances: List<Entry>, next: Text? }

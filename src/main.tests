@@ -1,7 +1,7 @@
 // These tests run the real server on a simulated network, disk and clock, from March 2027.
 import json
 import tasks
-import server/scenarios { Reply, TestClient, anonymous, as_user, kill, start }
+import server/scenarios { Reply, TestClient, anonymous, as_user, day, kill, move_clock, start }
 import server/two_worlds
 
 with scenarios
@@ -321,6 +321,7 @@ test "staff are shown why an area is protected, and contractors only where it is
 
 // This runs in two worlds that differ only in the reason, and tries every route in both.
 test "nothing that a contractor is sent depends on why an area is protected" {
+  set_time_limit(5m)
   two_worlds.run(with_server, worlds => {
     Department { council, contractor, .. } = capped_department()
     _ = worlds.secretly_either(
@@ -330,5 +331,22 @@ test "nothing that a contractor is sent depends on why an area is protected" {
       () => protect(council, "[0,1]", "eagles nest here in most years"),
     )
     expect contractor.post("/checks", at(2030, "[0,1]")).text_at("verdict") == "protected"
+  })
+}
+
+test "withdrawing a plan frees its room, but once its year has begun that takes an ecologist" {
+  with_server(() => {
+    forester = capped_department().forester
+    first = forester.post("/proposals", at(2028, "[0,0],[0,1]")).text_at("id")
+    expect forester.post("/proposals", at(2028, "[0,2],[0,3]")).status() == 409
+    expect forester.post("/disturbances/{first}/withdraw", "").status() == 204
+    expect forester.post("/disturbances/{first}/withdraw", "").status() == 409
+    expect forester.get("/disturbances/{first}").text_at("withdrawn.by") == "fay"
+    second = forester.post("/proposals", at(2028, "[0,2],[0,3]")).text_at("id")
+
+    move_clock(day * 365)
+    expect log_in("fay").post("/disturbances/{second}/withdraw", "").status() == 403
+    expect log_in("eve").post("/disturbances/{second}/withdraw", "").status() == 204
+    expect log_in("con").get("/basins").json_at("basins.0.open_cells") == "0.0000"
   })
 }

@@ -6,6 +6,8 @@ import server/private_rows { Private }
 import server/saved_state { Tx }
 import ./drainage { Cell }
 import ./regrowth { Mark, Year }
+import ./roles { Action }
+import ./survey { Footprint }
 
 // Who did something, and when. It has their name, since their account may be removed.
 pub data Signature is Json { by: Text, at: Moment }
@@ -23,7 +25,22 @@ pub fn year_of(now: Moment) -> Year {
 pub type Basis = approved | observed
 pub Basis is Json
 
-pub data Disturbance { mark: Mark, cells: Frozen<List<Cell>>, basis: Basis, recorded: Signature }
+// A withdrawn disturbance no longer counts, but stays on record.
+pub data Disturbance {
+  mark: Mark,
+  cells: Frozen<List<Cell>>,
+  basis: Basis,
+  recorded: Signature,
+  withdrawn: Signature? = none,
+}
+
+pub fn Disturbance.footprint(self) -> Footprint { Footprint { mark: @mark, cells: @cells } }
+
+// Once a disturbance's year has begun, the ground may really be open. Freeing its room is then a
+// correction of the record, and no longer a change of plan.
+pub fn Disturbance.action_to_withdraw(self, now: Moment) -> Action {
+  if @mark.year > year_of(now) { :plan_work } else { :correct_history }
+}
 
 pub type Reason = Text where not it.is_blank() and it.size <= 10_000, "must have 1 to 10,000 bytes"
 

@@ -6,7 +6,6 @@ import ./forest { Answer, Forest }
 import ./records { Disturbance, ProtectedArea, Signature }
 import ./regrowth { Mark, Percent, Year }
 import ./roles { rank_may }
-import ./survey { Footprint }
 
 // The key of the one row in a table that holds a single large value. As a plain field of State,
 // the value would be copied by every change.
@@ -40,12 +39,21 @@ pub fn State.set_regrowth_tables(edit self, take tables: regrowth.Tables) {
 }
 
 pub fn State.forest(self) -> Forest {
+  // Every disturbance counts unless it's withdrawn, and so does every cap.
+  claim every id: Text {
+    if @disturbances.row(id) is some(row) and row.withdrawn is none {
+      result.footprints.has(row.footprint())
+    }
+  }
+
+  claim result.footprints.size == @disturbances.entries().count(((_, row)) => row.withdrawn is none)
+  claim every stream: Text { result.caps.get(stream) == @caps.row(stream) }
+
+  standing = @disturbances.all().values().filter(row => row.withdrawn is none)
   Forest {
     drainage: @drainage(),
     tables: @regrowth_tables(),
-    footprints: @disturbances.all()
-      .values()
-      .map(row => Footprint { mark: row.mark, cells: row.cells }),
+    footprints: standing.map(row => row.footprint()),
     caps: @caps.all().to_map(),
     protected: @protected_cells(),
   }
@@ -122,6 +130,15 @@ pub fn State.add_observed(
   })
 }
 
+pub fn State.withdraw(edit self, id: Str, signature: Signature) {
+  _ = @disturbances.update(id, row => row.withdrawn = signature)
+}
+
+// Whether this edit only withdraws a disturbance, and someone of this rank may do that.
+fn may_withdraw(rank: Int, now: Moment, was: Disturbance, edited: Disturbance) -> Bool {
+  Disturbance { ..edited, withdrawn: none } == was and rank_may(rank, was.action_to_withdraw(now))
+}
+
 // Whether someone of this rank may put such a disturbance on record.
 fn may_add(rank: Int, added: Disturbance) -> Bool {
   match (added.basis, added.mark.kind) {
@@ -158,12 +175,19 @@ pub State is saved_state.Stored {
       tx.keeps_rule("only ecologists change the grid and the regrowth tables", by_ecologist)
     proved require kept_ecology
 
-    by_right_role = disturbances.all_changes(before.disturbances, (_, was, now) => {
-      was is none and now is some(added) and may_add(tx.role, added)
-    })
+    by_right_role = disturbances.all_changes(
+      before.disturbances,
+      (_, was, row) => match (was, row) {
+        (none, some(added)) => may_add(tx.role, added)
+        (some(earlier), some(edited)) => may_withdraw(tx.role, tx.now, earlier, edited)
+        (_, none) => false
+      },
+    )
 
-    kept_records =
-      tx.keeps_rule("a disturbance is added by the right role, and stays as it is", by_right_role)
+    kept_records = tx.keeps_rule(
+      "a disturbance is only ever added or withdrawn, and by the right role",
+      by_right_role,
+    )
     proved require kept_records
   }
 }

@@ -70,3 +70,17 @@ test "only the council changes protected areas" {
   expect allowed_roles(State {}, state => state.protected_areas.put("1", area)) == [:council]
   expect allowed_roles(protected, state => state.protected_areas.remove("1")) == [:council]
 }
+
+test "foresters withdraw plans, and only ecologists withdraw what may be on the ground" {
+  for (year, role) in [(1971, Role.forester), (1970, Role.ecologist)] {
+    var before = State {}
+    approve(edit before, year)
+    expect allowed_roles(before, state => state.withdraw("1", signed())) == [role]
+
+    before.withdraw("1", signed())
+    expect allowed_roles(
+      before,
+      state => _ = state.disturbances.update("1", row => row.withdrawn = none),
+    ) == []
+  }
+}
