@@ -6,7 +6,8 @@ import server/saved_state { Tx }
 import server/verbs { Verbs }
 import ./access
 import ./drainage { Cell }
-import ./records { Basis, Disturbance, Recorded, SentCells, Signature, Wanted }
+import ./holds { Hold, Holds }
+import ./records { Disturbance, Recorded, SentCells, Signature, Wanted }
 import ./regrowth { Kind, Mark, Year }
 import ./state { database, State }
 
@@ -59,37 +60,71 @@ fn withdraw(caller: SignedIn<Text>, request: Request, id: Str) -> Response {
   })
 }
 
+// Only work that is `approved` may go ahead. Once its year is over it's `past`, and counts as done.
+type Status = approved | on_hold | past | observed | withdrawn
+
 // A list leaves out `cells`.
 data Entry is Json {
   id: Text,
   kind: Kind,
   year: Year,
-  basis: Basis,
+  status: Status,
+  hold: Hold?,
   recorded: Signature,
   withdrawn: Signature?,
   cell_count: Int,
   cells: List<Cell>? = none,
 }
 
-fn entry(id: Str, disturbance: Disturbance) -> Entry {
-  Disturbance { mark, cells, basis, recorded, withdrawn } = disturbance
-  Entry { id, kind: mark.kind, year: mark.year, basis, recorded, withdrawn, cell_count: cells.size }
+fn standing(disturbance: Disturbance, holds: Holds, this_year: Year) -> (Status, Hold?) {
+  if disturbance.withdrawn is not none { return (:withdrawn, none) }
+  if disturbance.basis is :observed { return (:observed, none) }
+  if disturbance.mark.year < this_year { return (:past, none) }
+  hold = holds.on(disturbance.mark.year, disturbance.cells.value)
+  (if hold is none { :approved } else { :on_hold }, hold)
 }
 
+fn entry(id: Str, disturbance: Disturbance, holds: Holds, this_year: Year) -> Entry {
+  Disturbance { mark, cells, recorded, withdrawn, .. } = disturbance
+  (status, hold) = standing(disturbance, holds, this_year)
+  Entry {
+    id,
+    kind: mark.kind,
+    year: mark.year,
+    status,
+    hold,
+    recorded,
+    withdrawn,
+    cell_count: cells.size,
+  }
+}
+
+data Filter is http.Query { status: Status? = none }
 data Entries { disturbances: List<Entry>, next: Text? }
 Entries is Json { writes_null = true }
 
-fn list(_: SignedIn<Text>, request: Request, wanted: Wanted) -> Entries {
+fn list(_: SignedIn<Text>, request: Request, wanted: Wanted, filter: Filter) -> Entries {
+  this_year = records.year_of(Clock.now())
   database.read(request, state => {
-    page =
-      state.disturbances.all().page<Entry>(wanted.from, wanted.limit, (id, row) => entry(id, row))
+    forest = state.forest()
+    holds = Holds.of(forest, this_year)
+    page = state.disturbances.all().page<Entry>(wanted.from, wanted.limit, (id, row) => {
+      found = entry(id, row, holds, this_year)
+      if filter.status is none or filter.status == found.status { found } else { none }
+    })
+
     Entries { disturbances: page.items, next: page.next }
   })
 }
 
 fn show(_: SignedIn<Text>, request: Request, id: Str) -> Entry {
+  this_year = records.year_of(Clock.now())
   database.read(request, state => {
     disturbance = error.found(state.disturbances.get(id))
-    Entry { ..entry(id, disturbance), cells: disturbance.cells.value }
+    forest = state.forest()
+    Entry {
+      ..entry(id, disturbance, Holds.of(forest, this_year), this_year),
+      cells: disturbance.cells.value,
+    }
   })
 }

@@ -136,7 +136,7 @@ test "a fire is recorded with each of its cells once, even one that feeds no str
     id = forester.post("/fires", at(2027, "[2,4],[0,1],[0,1]")).text_at("id")
     fire = contractor.get("/disturbances/{id}")
     expect fire.json_at("cells") == "[[0,1],[2,4]]" and fire.int_at("cell_count") == 2
-    expect fire.text_at("recorded.by") == "fay" and fire.text_at("basis") == "observed"
+    expect fire.text_at("recorded.by") == "fay" and fire.text_at("status") == "observed"
 
     expect forester.post("/fires", at(2028, "[0,0]")).text_at("error") == "bad_year"
     expect forester.post("/fires", at(2027, "[3,0]")).text_at("error") == "off_map"
@@ -219,7 +219,7 @@ test "a harvest that fits is approved, with the room that's left in each basin d
 
     approved = forester.post("/proposals", at(2028, "[0,0],[0,0]"))
     expect approved.status() == 201 and approved.json_at("basins.1.room_cells") == "1.0000"
-    expect contractor.get("/disturbances/{approved.text_at("id")}").text_at("basis") == "approved"
+    expect contractor.get("/disturbances/{approved.text_at("id")}").text_at("status") == "approved"
 
     expect forester.post("/checks", at(2028, "[1,0]")).int_at("basins.size") == 1
     expect forester.post("/proposals", at(2028, "[2,0],[2,1],[2,2],[2,3]")).status() == 201
@@ -348,5 +348,30 @@ test "withdrawing a plan frees its room, but once its year has begun that takes 
     expect log_in("fay").post("/disturbances/{second}/withdraw", "").status() == 403
     expect log_in("eve").post("/disturbances/{second}/withdraw", "").status() == 204
     expect log_in("con").get("/basins").json_at("basins.0.open_cells") == "0.0000"
+  })
+}
+
+test "approved work is on hold for as long as it wouldn't be approved again" {
+  with_server(() => {
+    Department { council, ecologist, forester, contractor } = capped_department()
+    soon = "/disturbances/{forester.post("/proposals", at(2028, "[0,0]")).text_at("id")}"
+    later = "/disturbances/{forester.post("/proposals", at(2040, "[0,1]")).text_at("id")}"
+
+    expect forester.post("/fires", at(2027, "[1,0],[1,1],[1,2]")).status() == 201
+    expect contractor.get(soon).text_at("hold") == "over_cap"
+    expect contractor.get(later).text_at("status") == "approved"
+    held = contractor.get("/disturbances?status=on_hold")
+    expect held.int_at("disturbances.size") == 1 and held.int_at("disturbances.0.year") == 2028
+
+    area = protect(council, "[0,1]", "camas").text_at("id")
+    expect contractor.get(later).text_at("hold") == "protected"
+    expect council.delete("/protected-areas/{area}").status() == 204
+    expect contractor.get(later).text_at("status") == "approved"
+
+    expect ecologist.put("/map", map.replace("[2,2,2,2,2]", "[2,null,2,2,2]")).status() == 204
+    expect contractor.get(later).text_at("hold") == "off_map"
+
+    move_clock(day * 365 * 2)
+    expect log_in("con").get(soon).text_at("status") == "past"
   })
 }

@@ -23,7 +23,6 @@ pub fn year_of(now: Moment) -> Year {
 
 // Work is approved before it's done. What's observed has already happened, whatever the caps say.
 pub type Basis = approved | observed
-pub Basis is Json
 
 // A withdrawn disturbance no longer counts, but stays on record.
 pub data Disturbance {
