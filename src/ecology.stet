@@ -1,4 +1,5 @@
 // The routes for what the ecologists supply.
+import error
 import server/http { Request, Response, SignedIn }
 import server/verbs { Verbs }
 import ./access
@@ -29,10 +30,29 @@ fn show_map(_: SignedIn<Text>, request: Request) -> StreamGrid {
   database.read(request, state => state.drainage().stream_grid())
 }
 
-fn set_map(caller: SignedIn<Text>, request: Request, supplied: StreamGrid) -> Response {
+data MapChange is http.Query { resize: Bool = false }
+
+// Records name their cells by row and column, so a grid of another scale or extent would silently
+// move every one. The ecologist has to say that a change of size is meant.
+fn set_map(
+  caller: SignedIn<Text>,
+  request: Request,
+  change: MapChange,
+  supplied: StreamGrid,
+) -> Response {
   database.write(request, caller, (state, tx) => {
     access.permit(tx.role, :supply_ecology)
-    state.set_drainage(Drainage.of(supplied))
+    (earlier, new) = (state.drainage(), Drainage.of(supplied))
+    if earlier.rows > 0
+        and (new.rows, new.columns) != (earlier.rows, earlier.columns)
+        and not change.resize {
+      fail error.conflict(
+        "the grid's size has changed, so add ?resize=true if each cell keeps its row and column",
+        code: "resized",
+      )
+    }
+
+    state.set_drainage(new)
     http.empty(204)
   })
 }

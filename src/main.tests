@@ -375,3 +375,17 @@ test "approved work is on hold for as long as it wouldn't be approved again" {
     expect log_in("con").get(soon).text_at("status") == "past"
   })
 }
+
+test "a grid of another size has to be confirmed, and what's recorded stays where it was" {
+  with_server(() => {
+    Department { ecologist, .. } = department()
+    expect ecologist.post("/fires", at(2027, "[1,0]")).status() == 201
+    wider = map.replace("2,2]", "2,2,2]").replace("1,1]", "1,1,1]").replace("null]", "null,3]")
+    expect ecologist.put("/map", wider).text_at("error") == "resized"
+    expect ecologist.put("/map?resize=true", wider).status() == 204
+
+    basins = ecologist.get("/basins")
+    expect basins.json_at("basins.0.open_percent") == "8.34"
+    expect basins.json_at("basins.1.open_percent") == "0.00"
+  })
+}
