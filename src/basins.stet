@@ -8,7 +8,7 @@ import ./caps { Cap }
 import ./drainage { Basin }
 import ./projection { Peak }
 import ./records
-import ./regrowth { Percent, Year }
+import ./regrowth { Hundredths, Percent, Year }
 import ./state { database }
 
 pub fn add_routes(edit router: http.Router<Text>) {
@@ -19,8 +19,6 @@ pub fn add_routes(edit router: http.Router<Text>) {
 
 // An area in cells, whose unit is one part of a cell.
 pub type Cells = Decimal(4)
-
-type Hundredths = Decimal(2)
 
 data AsOf is http.Query { year: Year? = none }
 

@@ -4,7 +4,8 @@ import json { Json }
 pub type Kind = harvest | road | fire
 pub Kind is Json
 
-pub type Percent = Decimal(2) where 0 <= it <= 100
+pub type Hundredths = Decimal(2)
+pub type Percent = Hundredths where 0 <= it <= 100
 
 // Areas are counted exactly, in parts of a cell. One part is 0.01%, which is the unit of a Percent.
 pub const whole_cell = 10_000

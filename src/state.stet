@@ -23,6 +23,8 @@ pub State is store.Tables
 
 pub const database = saved_state.Database<State>.new()
 
+pub fn State.empty() -> State { State {} }
+
 // This has no streams or cells until the ecologists supply a grid.
 pub fn State.drainage(self) -> Drainage { @drainage_row.get(current) else Drainage.empty() }
 
