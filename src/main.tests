@@ -1,6 +1,8 @@
 // These tests run the real server on a simulated network, disk and clock, from March 2027.
 import json
 import tasks
+import server/access_test { Customer }
+import server/request_search
 import server/scenarios { Reply, TestClient, anonymous, as_user, day, kill, move_clock, start }
 import server/two_worlds
 
@@ -388,4 +390,91 @@ test "a grid of another size has to be confirmed, and what's recorded stays wher
     expect basins.json_at("basins.0.open_percent") == "8.34"
     expect basins.json_at("basins.1.open_percent") == "0.00"
   })
+}
+
+fn propose_once(forester: TestClient, column: Int) -> Reply {
+  forester.with_header("idempotency-key", "key-{column}")
+    .post("/proposals", at(2028, "[0,{column}]"))
+}
+
+// This runs with a crash, a power loss or a disk fault at each write and sync in turn.
+test "whatever fails, an approval is kept, a retry doesn't double it, and the cap holds" {
+  set_time_limit(5m)
+  with_server(() => {
+    forester = capped_department().forester
+    replies = simulate(() => tasks.map_index(3, column => propose_once(forester, column)))
+
+    saved = forester.get("/disturbances")
+    for reply in replies {
+      if reply.end is :status(201) { expect saved.contains(reply.text_at("id")) }
+    }
+
+    retries = tasks.map_index(3, column => propose_once(forester, column).status())
+    expect retries.sorted() == [201, 201, 409]
+    expect forester.get("/disturbances").int_at("disturbances.size") == 2
+    expect forester.get("/basins?year=2028").json_at("basins.1.room_cells") == "0.0000"
+  })
+}
+
+// Sends each route a request that works, for the next two tests to copy and vary. Everyone shares
+// one forest, so each "customer" is just another set of colleagues.
+fn set_up_colleagues(name: Str) -> Customer {
+  admin = log_in("admin")
+  (council, ecologist) =
+    (joined("{name}-council", :council), joined("{name}-ecologist", :ecologist))
+  (forester, contractor) =
+    (joined("{name}-forester", :forester), joined("{name}-contractor", :contractor))
+  invitation = invite(admin, "{name}-spare", :contractor)
+  _ = accept(invitation, "{name}-spare")
+  spare_id = invitation.text_at("id")
+  _ = admin.put("/people/{spare_id}/role", `{"role":"council"}`)
+  _ = log_in("{name}-spare").post(
+    "/password",
+    json.object()
+      .put("old_password", "{name}-spare's long password")
+      .put("new_password", "{name}-spare's long password")
+      .finish(),
+  )
+  former = log_in("{name}-spare")
+  _ = admin.delete("/people/{spare_id}")
+
+  _ = ecologist.put("/map?resize=true", map)
+  _ = ecologist.put("/regrowth", `{"harvest":[100,50,0],"road":[100],"fire":[100,0]}`)
+  _ = ecologist.post("/history", kind_at("road", 1990, "[1,4]"))
+  _ = council.put("/caps/Coast", `{"percent":40}`)
+  _ = council.delete("/caps/Coast")
+  _ = council.put("/caps/Creek", `{"percent":40}`)
+  _ = protect(council, "[1,3]", "camas")
+  _ = forester.post("/fires", at(2027, "[2,0]"))
+  _ = forester.post("/checks", at(2030, "[0,0]"))
+  _ = forester.post("/proposals", at(2030, "[0,0]"))
+  plan = forester.post("/proposals", at(2031, "[2,1]")).text_at("id")
+  _ = forester.post("/disturbances/{plan}/withdraw", "")
+
+  // Each role is refused every write but these, including any that's added later.
+  writes_except = "POST PUT DELETE /* except /checks /join /login /logout /password"
+  Customer {
+    people: [admin, council, ecologist, forester, contractor],
+    refused: [
+      (admin, "{writes_except} /people/*"),
+      (council, "{writes_except} /caps/* /protected-areas/* /fires"),
+      (ecologist, "{writes_except} /map /regrowth /history /fires /disturbances/:id/withdraw"),
+      (forester, "{writes_except} /proposals /fires /disturbances/:id/withdraw"),
+      (contractor, writes_except),
+      (contractor, "GET /people"),
+      (former, "/* except /join /login /healthz"),
+    ],
+  }
+}
+
+test "each route refuses the roles that may not use it, and anyone who has been removed" {
+  set_time_limit(10m)
+  access_test.run(with_server, set_up_colleagues, [:shared("/*")])
+}
+
+// This sends thousands of generated requests, and fails if one breaks a rule in state.stet, causes
+// a panic or gets a 500.
+test "no sequence of requests breaks a rule" (seed: request_search.Seed) {
+  set_time_limit(5m)
+  request_search.run(with_server, seed, set_up_colleagues)
 }
