@@ -26,8 +26,8 @@ claim never uses private_rows.read_as except [access.reason_shown_to]
 fn add_routes(edit router: http.Router<Text>) {
   accounts.add_routes(edit router)
 
-  // A request here may list every cell of the largest grid.
-  router.with(http.Options { max_body: 32 << 20, cpu: 5s }, group => {
+  // A request here may list every cell of the largest grid, each with a history of its own.
+  router.with(http.Options { max_body: 32 << 20, cpu: 30s, memory: 1 << 30 }, group => {
     ecology.add_routes(edit group)
     basins.add_routes(edit group)
     disturbances.add_routes(edit group)

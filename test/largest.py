@@ -1,0 +1,120 @@
+#!/usr/bin/env python3
+"""Runs the built server on the largest grid, with the longest chain of streams, and kills it."""
+import datetime
+import http.client
+import json
+import os
+import subprocess
+import time
+
+SIDE = 1000
+STREAMS = 10_000
+YEAR = datetime.datetime.now(datetime.timezone.utc).year
+PASSWORD = "a long enough password"
+
+
+def start():
+    settings = {**os.environ, "ADMIN_NAME": "admin", "ADMIN_PASSWORD": PASSWORD}
+    server = subprocess.Popen(
+        [os.environ["PROGRAM"]], env=settings, stdout=subprocess.PIPE, stderr=open("log", "a")
+    )
+    assert server.stdout.readline(), "the server didn't start"
+    return server
+
+
+def call(token, method, path, body=None, status=200):
+    headers = {"content-type": "application/json"}
+    if token:
+        headers["authorization"] = f"Bearer {token}"
+    sent = None if body is None else json.dumps(body).encode()
+    connection = http.client.HTTPConnection("127.0.0.1", int(os.environ["PORT"]), timeout=60)
+    began = time.monotonic()
+    connection.request(method, path, sent, headers)
+    reply = connection.getresponse()
+    text = reply.read()
+    took = time.monotonic() - began
+    connection.close()
+    if took > 0.1:
+        print(f"{took:.2f} s  {method} {path}")
+    assert reply.status == status, (method, path, reply.status, text[:300])
+    return json.loads(text) if text else None
+
+
+def log_in(name):
+    return call(None, "POST", "/login", {"name": name, "password": PASSWORD})["token"]
+
+
+def join(admin, role):
+    code = call(admin, "POST", "/people", {"name": role, "role": role}, 201)["code"]
+    call(None, "POST", "/join", {"code": code, "password": PASSWORD}, 204)
+    return log_in(role)
+
+
+def block(rows, columns):
+    return [[row, column] for row in rows for column in columns]
+
+
+def set_up(council, ecologist):
+    # Each stream has a block of 10 by 10 cells, and flows into the one before it.
+    streams = [
+        {"code": n, "name": f"s{n}", "flows_into": f"s{n - 1}" if n else None}
+        for n in range(STREAMS)
+    ]
+    grid = [[row // 10 * 100 + column // 10 for column in range(SIDE)] for row in range(SIDE)]
+    call(ecologist, "PUT", "/map", {"streams": streams, "grid": grid}, 204)
+    assert call(council, "GET", "/map")["grid"] == grid
+
+    regrowth = [max(100 - 2 * age, 0) for age in range(300)]
+    call(ecologist, "PUT", "/regrowth", {"harvest": regrowth, "road": [100], "fire": regrowth}, 204)
+    for n in range(0, STREAMS, 50):
+        call(council, "PUT", f"/caps/s{n}", {"percent": 30}, 204)
+
+    # These stripes cross, so that no two of a stream's cells have the same history.
+    for n in range(10):
+        stripe, across = range(n, SIDE, 10), range(SIDE)
+        for cells in block(stripe, across), block(across, stripe):
+            past = {"kind": "harvest", "year": YEAR - 60 - n, "cells": cells}
+            call(ecologist, "POST", "/history", past, 201)
+
+
+def main():
+    server = start()
+    try:
+        admin = log_in("admin")
+        council, ecologist, forester = [join(admin, r) for r in ("council", "ecologist", "forester")]
+        set_up(council, ecologist)
+
+        # A plan in the last year makes every projection as long as it can be.
+        call(forester, "POST", "/proposals", {"year": YEAR + 100, "cells": [[0, 0]]}, 201)
+        everything = block(range(SIDE), range(SIDE))
+        fire = call(forester, "POST", "/fires", {"year": YEAR, "cells": everything}, 201)["id"]
+
+        # The fire is down to 30% after 35 years, and one year later there's room.
+        stand = {"year": YEAR + 1, "cells": [[999, 999]]}
+        assert call(forester, "POST", "/proposals", stand, 409)["first_year"] == YEAR + 36
+        plan = call(forester, "POST", "/proposals", {**stand, "year": YEAR + 36}, 201)["id"]
+        clearcut = {"year": YEAR + 1, "cells": everything}
+        assert call(forester, "POST", "/checks", clearcut)["first_year"] is None
+        assert call(forester, "POST", "/proposals", clearcut, 409)["first_year"] is None
+
+        area = {"cells": everything, "reason": "r" * 10_000}
+        area_id = call(council, "POST", "/protected-areas", area, 201)["id"]
+        assert call(forester, "POST", "/proposals", clearcut, 409)["protected_cells"] == everything
+
+        server.kill()
+        server.wait()
+        server = start()
+        assert call(forester, "GET", f"/protected-areas/{area_id}")["cells"] == everything
+        assert call(forester, "GET", f"/disturbances/{fire}")["cells"] == everything
+        held = call(forester, "GET", "/disturbances?status=on_hold")["disturbances"]
+        assert [each["hold"] for each in held] == ["protected"] * 2 and held[1]["id"] == plan
+        basins = call(forester, "GET", "/basins")["basins"]
+        assert len(basins) == STREAMS and basins[0]["room_cells"] == -700_000
+
+        server.terminate()
+        assert server.wait(30) == 0, "the server didn't stop cleanly"
+    finally:
+        server.kill()
+
+
+main()
