@@ -29,6 +29,10 @@ pub const no_regrowth = Tables { harvest: [100], road: [100], fire: [100] }
 pub data Mark { kind: Kind, year: Year }
 
 fn Tables.curve(self, kind: Kind) -> [Percent] {
+  claim if kind is :harvest { result == @harvest }
+  claim if kind is :road { result == @road }
+  claim if kind is :fire { result == @fire }
+
   match kind {
     :harvest => @harvest
     :road => @road
@@ -40,7 +44,11 @@ fn Tables.curve(self, kind: Kind) -> [Percent] {
 pub fn Tables.open_parts(self, mark: Mark, year: Year) -> Int {
   claim 0 <= result <= whole_cell
   claim if year < mark.year { result == 0 }
-  claim if year == mark.year { result == @curve(mark.kind)[0].units }
+  claim every age, entry in @curve(mark.kind) {
+    if year == mark.year + age { result == entry.units }
+  }
+
+  claim if year >= mark.year + @curve(mark.kind).size { @curve(mark.kind).last()?.units == result }
 
   if year < mark.year { return 0 }
   curve = @curve(mark.kind)

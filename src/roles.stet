@@ -27,5 +27,10 @@ pub table may(role: Role, action: Action) -> Bool {
 }
 
 pub fn rank_may(rank: Int, action: Action) -> Bool {
+  claim if action is :govern { result == (rank == Role.council.rank) }
+  claim if action is :supply_ecology | :correct_history { result == (rank == Role.ecologist.rank) }
+  claim if action is :plan_work { result == (rank == Role.forester.rank) }
+  claim if rank == Role.contractor.rank { not result }
+
   role_of(rank) is some(role) and may(role, action)
 }

@@ -133,7 +133,9 @@ pub fn State.add_observed(
 }
 
 pub fn State.withdraw(edit self, id: Str, signature: Signature) {
-  _ = @disturbances.update(id, row => row.withdrawn = signature)
+  if not @disturbances.update(id, row => row.withdrawn = signature) {
+    panic("there's no such disturbance")
+  }
 }
 
 // Whether this edit only withdraws a disturbance, and someone of this rank may do that.
