@@ -13,7 +13,14 @@ pub type Cell = (Coordinate, Coordinate)
 
 pub type StreamName = Text
   where 1 <= it.char_count() <= 100, "must have 1 to 100 characters",
-    it == it.trim() and it != "." and it != "..", "can't be a dot or two, or have spaces around it"
+    it == it.trim(), "can't have spaces around it",
+    suits_a_path(it), "can't have a control character, or a part that's . or .."
+
+// The council names a stream in a URL to cap it, and the server refuses paths that are ambiguous.
+fn suits_a_path(name: Str) -> Bool {
+  not name.bytes.any(byte => byte < 0x20 or byte == 0x7f)
+    and not name.replace("\\", "/").split('/').any(part => part == "." or part == "..")
+}
 
 // `code` stands for the stream in the grid. Everything else knows it by name, so a new survey may
 // number the streams differently without moving a cap.

@@ -40,3 +40,8 @@ test "a map that makes no sense is refused, with the reason" {
   expect refusal([stream(1, "River", "River")], [[1]]).contains("circle")
   expect refusal([stream(1, "River", "Creek"), creek], [[1, 2]]).contains("circle")
 }
+
+test "a name that the council couldn't put in a URL is refused" {
+  expect StreamName.of(each("x̌ʷəlč", "Brook/Spring", "St. Mary")) is not none
+  expect StreamName.of(each("", " Creek", "a\nb", "..", "a/../b", "a\\.\\b")) is none
+}
