@@ -26,3 +26,27 @@ protects the stream was chosen.
 6. A contractor is never shown why an area is protected.
 7. Only the council changes caps and protected areas, and only ecologists change the grid and the
    regrowth tables.
+
+## Other rules that a user would notice
+- All cells have the same area, and a basin is only the land that's on the grid.
+- A basin may be exactly at its cap. Nothing is rounded, except that `open_percent` is rounded up.
+- A regrowth table may never rise. Until the tables are supplied, nothing regrows.
+- New tables or a new map apply to everything on record, and not only to what comes later.
+- Work may be proposed from this year to 100 years ahead. The year changes at midnight UTC.
+- The search for a first year goes forward from the year asked for. To find the earliest of all,
+  ask for this year.
+- Approved work takes its room at once, first come, first served, and counts as done in its year
+  unless it's withdrawn.
+- A forester may withdraw anyone's plan until its year begins. After that the ground may really be
+  open, so only an ecologist may, and the same goes for a fire or past work.
+- Fires and past work may be of this year or earlier, and are recorded whatever the caps and the
+  protected areas say.
+- Proposed cells have to feed a stream. Other cells only have to be inside the grid.
+- A cap belongs to its stream's name. A map that leaves out a capped stream is refused, as is one
+  whose streams flow in a circle or that has a basin with no land.
+- Records keep their rows and columns when the map changes. A cell that no longer feeds a stream
+  counts toward no basin.
+- Contractors may read everything but the reasons and the list of people, and change no records.
+- The admin manages accounts, and otherwise sees what a contractor does. But they can give anyone
+  any role, so they have to be trusted with the reasons too.
+- Someone who forgets their password is removed and invited again. What they recorded stays.

@@ -1,5 +1,12 @@
 // A service that limits how much of each watershed may be open ground at once. NOTES.md lists the
-// rules that must always hold.
+// rules that must always hold, and this is what enforces each:
+// 1. Work fits every cap: `State.approve_if_it_fits`, by `caps.fits`.
+// 2. A cell is at most fully cleared: `projection.open_parts_per_cell`.
+// 3. The room and the first year are right: `Forest.judge`.
+// 4. No work in a protected area: `State.approve_if_it_fits`.
+// 5. A fire is always recorded: `disturbances.record`, which projects nothing.
+// 6. Contractors aren't shown reasons: `access.reason_shown_to`, and the claim below.
+// 7. Who changes what: `roles.may`, which the routes and `State.rules` both ask.
 
 import cores
 import settings
