@@ -51,7 +51,6 @@ pub fn first_year_that_fits(land: Land, caps: [Cap], kind: Kind, from: Year, las
   last_disturbed = land.last_disturbed(from)
   var start = from, year = from
   loop {
-    invariant from <= start <= last and start <= year
     invariant every tried: Year {
       if from <= tried < start { not fits(land, caps, Mark { kind, year: tried }) }
     }

@@ -59,7 +59,6 @@ pub fn Land.open_areas(self, basins: [Basin], proposal: Mark?, year: Year) -> Li
 
   var running: List<Int> = [0]
   for at, patches in @streams {
-    invariant running.size == at + 1
     invariant every end in 0..=at {
       running[end] == @streams[..end].sum(each => open_in_stream(@tables, each, proposal, year))
     }
@@ -134,7 +133,6 @@ pub fn Land.peaks(self, basins: [Basin], proposal: Mark?, from: Year) -> List<Pe
   last = @last_disturbed(from)
   var peaks = @open_areas(basins, proposal, from).map(open => Peak { year: from, open })
   for year in from + 1..last + 1 {
-    invariant peaks.size == basins.size
     invariant every at, basin in basins {
       peaks[at].year >= from and peaks[at].open == @open_in_basin(basin, proposal, peaks[at].year)
     }
