@@ -1,4 +1,6 @@
 // Which stream each cell feeds, and which streams make up each basin.
+part proofs/drainage
+
 import error
 import json { Json }
 import server/store
@@ -44,10 +46,83 @@ pub type Drainage {
 pub Drainage is store.Row
 pub Drainage is Equal
 
-pub fn Drainage.empty() -> Drainage { Drainage {} }
+// Returns the position of the stream that the one at `from` names in its `flows_into`.
+pub spec fn next_below(basins: [Basin], from: Int) -> Int? {
+  name = try (try basins.get(from)).stream.flows_into
+  basins.find_where(basin => basin.stream.name == name)
+}
+
+// What "downstream" means: following `flows_into` from the stream at `from` leads to the one at
+// `to`, in any number of steps or none.
+pub spec fn flows_to(basins: [Basin], from: Int, to: Int) -> Bool {
+  decreases from
+
+  from == to
+    or (next_below(basins, from) is some(next) and 0 <= next < from and flows_to(basins, next, to))
+}
+
+// Each name stands for one stream, and `flows_to` never stops short of the sea.
+pub spec fn are_linked(basins: [Basin]) -> Bool {
+  basins.all_distinct(basin => basin.stream.name) and every at, basin in basins {
+    basin.stream.flows_into is none or (next_below(basins, at) is some(next) and next < at)
+  }
+}
+
+// Each basin is made of just the streams that flow to its own.
+pub spec fn span_all_upstream(basins: [Basin]) -> Bool {
+  every at, basin in basins {
+    basin.first == at
+      and at < basin.end <= basins.size
+      and every from in 0..basins.size { (at <= from < basin.end) == flows_to(basins, from, at) }
+  }
+}
+
+pub spec fn cells_feeding(stream_of: [u16?], first: Int, end: Int) -> Int {
+  stream_of.count(position => position is some(stream) and first <= stream < end)
+}
+
+// Whether the basins' `first`, `end` and `cells` say what the streams and the grid do.
+pub spec fn Drainage.is_sound(self) -> Bool {
+  are_linked(@basins)
+    and span_all_upstream(@basins)
+    and (every basin in @basins {
+      basin.cells == cells_feeding(@stream_of, basin.first, basin.end)
+    })
+    and @stream_of.size == @rows * @columns
+    and every position in @stream_of {
+      if position is some(stream) { stream < @basins.size }
+    }
+}
+
+pub fn Drainage.empty() -> Drainage {
+  claim result.is_sound()
+
+  Drainage {}
+}
 
 // Fails with 400 unless the streams form trees, and every basin has some land.
 pub fn Drainage.of(supplied: StreamGrid) -> Drainage {
+  claim if succeeds {
+    result.is_sound() and result.basins.all(basin => basin.cells > 0)
+  }
+
+  // It has the streams that were supplied, and no others.
+  claim if succeeds {
+    (every stream in supplied.streams { result.basins.any(basin => basin.stream == stream) })
+      and every basin in result.basins { supplied.streams.has(basin.stream) }
+  }
+
+  // Each cell feeds the one stream that has its code, or none if it has no code.
+  claim if succeeds {
+    result.basins.all_distinct(basin => basin.stream.code)
+      and result.rows == supplied.grid.size
+      and every row, codes in supplied.grid {
+        codes.size == result.columns and every column, code in codes {
+          stands_for(result.basins, result.stream_of[row * result.columns + column], code)
+        }
+      }
+  }
+
   StreamGrid { streams, grid } = supplied
   error.check(1 <= streams.size <= max_streams, "there must be 1 to {max_streams} streams")
   columns = grid.first()?.size else 0
@@ -55,69 +130,202 @@ pub fn Drainage.of(supplied: StreamGrid) -> Drainage {
   error.check(grid.size * columns <= max_cells, "the grid may have at most {max_cells} cells")
 
   ordered = outlets_first(streams)
-  position_of = Map.of_pairs(List.filled_by(ordered.size, at => (ordered[at].code, u16(at))))
-  error.check(position_of.size == ordered.size, "two streams have the same code")
-
-  var basins = List.filled_by(ordered.size, at => {
-    Basin { stream: ordered[at], first: at, end: at + 1, cells: 0 }
-  })
-
-  var stream_of = List<u16?>()
-  for row in grid {
-    for entry in row {
-      code = entry else {
-        stream_of.push(none)
-        continue
-      }
-
-      at = position_of.get(code) else fail error.bad_request("no stream has the code {code}")
-      stream_of.push(at)
-      basins[at].cells += 1
-    }
-  }
-
-  add_tributaries(edit basins)
+  var basins = basins_without_land(ordered)
+  stream_of = positions_of_codes(basins, grid, columns)
+  add_land(edit basins, stream_of)
   if basins.first_where(basin => basin.cells == 0) is some(dry) {
     fail error.bad_request("no cell drains into the stream with code {dry.stream.code}")
   }
 
+  proof names_are_distinct(streams, basins)
+  proof pigeonhole(basins, basin => basin.stream, streams)
+  proof spans_follow_the_flow(ordered, basins)
   Drainage { basins, rows: grid.size, columns, stream_of }
 }
 
+// `below` is the position of the stream that this one flows into, or `sea`.
+data Placed { stream: Stream, below: Int }
+
+const sea = -1
+
 // Orders the streams so that each is followed at once by everything upstream of it.
-fn outlets_first(streams: [Stream]) -> List<Stream> {
+fn outlets_first(streams: [Stream]) -> List<Placed> {
+  claim if succeeds { result.size == streams.size and is_outlets_first(result) }
+  claim if succeeds {
+    every placed in result { streams.has(placed.stream) }
+  }
+
+  claim if succeeds { streams.all_distinct(stream => stream.name) }
+
   var tributaries = Map.of(streams, stream => (stream.name, List<Stream>()))
   error.check(tributaries.size == streams.size, "two streams have the same name")
 
-  var waiting = List<Stream>()
+  var waiting = List<Placed>()
   for stream in reverse streams {
+    invariant are_tributaries(tributaries, streams)
+    invariant every next in waiting {
+      streams.has(next.stream) and next.below == sea and next.stream.flows_into is none
+    }
+
     if stream.flows_into is some(name) {
       edit siblings = tributaries.get(name)
         else fail error.bad_request("the stream with code {stream.code} flows into an unknown one")
       siblings.push(stream)
     } else {
-      waiting.push(stream)
+      waiting.push(Placed { stream, below: sea })
     }
   }
 
-  var ordered = List<Stream>()
-  while waiting.pop() is some(stream) {
-    waiting.extend(tributaries[stream.name])
-    ordered.push(stream)
+  var ordered = List<Placed>()
+  while waiting.pop() is some(placed) {
+    invariant is_outlets_first(ordered)
+    invariant every done in ordered { streams.has(done.stream) }
+    invariant every next in waiting {
+      streams.has(next.stream) and can_follow(ordered, ordered.size, next)
+    }
+
+    invariant every later in 0..waiting.size {
+      every earlier in 0..later { waiting[earlier].below <= waiting[later].below }
+    }
+
+    waiting.append(tributaries[placed.stream.name].map(stream => Placed {
+      stream,
+      below: ordered.size,
+    }))
+
+    ordered.push(placed)
   }
 
   error.check(ordered.size == streams.size, "some streams flow in a circle")
   ordered
 }
 
-// Grows each basin from its own stream's land to include its tributaries'.
-fn add_tributaries(edit basins: List<Basin>) {
-  position_of = Map.of(basins, basin => (basin.stream.name, basin.first))
-  for at in reverse 0..basins.size {
-    below = position_of[basins[at].stream.flows_into else continue]
-    basins[below].cells += basins[at].cells
-    basins[below].end = max(basins[below].end, basins[at].end)
+fn basins_without_land(ordered: [Placed]) -> List<Basin> {
+  proved require is_outlets_first(ordered)
+  claim result.size == ordered.size
+  claim every at, basin in result {
+    basin.stream == ordered[at].stream and basin.first == at and at < basin.end <= ordered.size
   }
+
+  claim are_ends(ordered, result.map(basin => basin.end), 0)
+
+  var ends = List.filled_by<Size>(ordered.size, at => at + 1)
+  for at in reverse 0..ordered.size {
+    invariant are_ends(ordered, ends, at)
+
+    below = ordered[at].below
+    if below != sea { ends[below] = max(ends[below], ends[at]) }
+  }
+
+  List.filled_by(ordered.size, at => Basin {
+    stream: ordered[at].stream,
+    first: at,
+    end: ends[at],
+    cells: 0,
+  })
+}
+
+pub spec fn stands_for(basins: [Basin], position: u16?, code: Int?) -> Bool {
+  match position {
+    some(at) => at < basins.size and code == basins[at].stream.code
+    none => code is none
+  }
+}
+
+// Returns the grid as one list, with each code replaced by its stream's position.
+fn positions_of_codes(basins: [Basin], grid: [List<Int?>], columns: Size) -> List<u16?> {
+  proved require grid.all(row => row.size == columns)
+  claim if succeeds {
+    basins.all_distinct(basin => basin.stream.code) and result.size == grid.size * columns
+  }
+
+  claim if succeeds {
+    every position in result {
+      if position is some(stream) { stream < basins.size }
+    }
+  }
+
+  claim if succeeds {
+    every row, codes in grid {
+      every column, code in codes { stands_for(basins, result[row * columns + column], code) }
+    }
+  }
+
+  position_of = Map.of_pairs(List.filled_by(basins.size, at => (basins[at].stream.code, u16(at))))
+  error.check(position_of.size == basins.size, "two streams have the same code")
+
+  var stream_of = List<u16?>()
+  for row, codes in grid {
+    invariant stream_of.size == row * columns
+    invariant every position in stream_of {
+      if position is some(stream) { stream < basins.size }
+    }
+
+    invariant every done in 0..row {
+      every column, code in grid[done] {
+        done * columns + column < stream_of.size
+          and stands_for(basins, stream_of[done * columns + column], code)
+      }
+    }
+
+    stream_of.append(codes.map<u16?>(entry => {
+      code = try entry
+      position_of.get(code) else fail error.bad_request("no stream has the code {code}")
+    }))
+  }
+
+  stream_of
+}
+
+// Gives each basin its count of cells. Running totals mean that a cell is visited once, however
+// many basins it's in.
+fn add_land(edit basins: List<Basin>, stream_of: [u16?]) {
+  claim basins.size == (old basins).size
+  claim every at, basin in basins { basin == Basin { ..(old basins)[at], cells: basin.cells } }
+  claim every basin in basins {
+    if basin.first <= basin.end {
+      basin.cells == cells_feeding(stream_of, basin.first, basin.end)
+    }
+  }
+
+  own = cells_by_stream(stream_of, basins.size)
+  var running: List<Int> = [0]
+  for at, cells in own {
+    invariant running.size == at + 1
+    invariant every end in 0..=at { running[end] == cells_feeding(stream_of, 0, end) }
+
+    proof cells_add_up(stream_of, 0, at, at + 1)
+    running.push(running[at] + cells)
+  }
+
+  prove every basin in basins {
+    if basin.first <= basin.end {
+      cells_feeding(stream_of, 0, basin.end)
+        == cells_feeding(stream_of, 0, basin.first)
+          + cells_feeding(stream_of, basin.first, basin.end)
+    }
+  } by {
+    cells_add_up(stream_of, 0, basin.first, basin.end)
+  }
+
+  for edit basin in basins { basin.cells = running[basin.end] - running[basin.first] }
+}
+
+// Returns the number of cells that feed each stream directly.
+fn cells_by_stream(stream_of: [u16?], streams: Size) -> List<Size> {
+  claim result.size == streams
+  claim every stream, cells in result { cells == cells_feeding(stream_of, stream, stream + 1) }
+
+  var counts = List<Size>.filled(streams, 0)
+  for at, position in stream_of {
+    invariant every stream, cells in counts {
+      cells == cells_feeding(stream_of[..at], stream, stream + 1)
+    }
+
+    if position is some(stream) { counts[stream] += 1 }
+  }
+
+  counts
 }
 
 // Returns the cell's index in `stream_of`, or none if it feeds no stream.
@@ -130,6 +338,12 @@ pub fn Drainage.index_of(self, cell: Cell) -> Size? {
 
 // Returns the position in `basins` of the stream that this cell feeds directly.
 pub fn Drainage.stream_fed_by(self, cell: Cell) -> Size? {
+  claim if cell.0 < @rows and cell.1 < @columns {
+    result == @stream_of[cell.0 * @columns + cell.1].map<Size>(stream => stream)
+  } else {
+    result is none
+  }
+
   Int(try @stream_of[try @index_of(cell)])
 }
 

@@ -1,3 +1,5 @@
+import random
+
 fn stream(code: Int, name: StreamName, flows_into: StreamName? = none) -> Stream {
   Stream { code, name, flows_into }
 }
@@ -44,4 +46,30 @@ test "a map that makes no sense is refused, with the reason" {
 test "a name that the council couldn't put in a URL is refused" {
   expect StreamName.of(each("x̌ʷəlč", "Brook/Spring", "St. Mary")) is not none
   expect StreamName.of(each("", " Creek", "a\nb", "..", "a/../b", "a\\.\\b")) is none
+}
+
+type Pick = Int where 0 <= it <= 1000
+
+// The claims on `Drainage.of` say nothing of a map that it refuses. Here stream n flows into an
+// earlier one or the sea, and they're listed in any order.
+test "any map whose streams form trees is accepted, and reads back" (
+  picks: List<(Pick, Pick)>,
+  seed: u64,
+) {
+  count = picks.size + 1
+  var streams = [stream(0, "0")] + List.filled_by(picks.size, at => {
+    below = picks[at].0 % (at + 2)
+    stream(-7 * (at + 1), "{at + 1}", if below <= at { "{below}" } else { none })
+  })
+
+  grid: List<List<Int?>> = [
+    streams.map<Int?>(each => each.code),
+    [none] + picks.map<Int?>(((_, pick)) => streams.get(pick % (count + 1))?.code),
+  ]
+
+  var rng = random.new(seed)
+  rng.shuffle(edit streams)
+  shown = Drainage.of(StreamGrid { streams, grid }).stream_grid()
+  expect shown.grid == grid
+  expect shown.streams.sorted_by(each => each.code) == streams.sorted_by(each => each.code)
 }
