@@ -312,7 +312,11 @@ fn add_land(edit basins: List<Basin>, stream_of: [u16?]) {
 }
 
 // Returns the number of cells that feed each stream directly.
-fn cells_by_stream(stream_of: [u16?], streams: Size) -> List<Size> {
+pub fn cells_by_stream(stream_of: [u16?], streams: Size) -> List<Size> {
+  claim every position in stream_of {
+    if position is some(stream) { stream < streams }
+  }
+
   claim result.size == streams
   claim every stream, cells in result { cells == cells_feeding(stream_of, stream, stream + 1) }
 
@@ -328,8 +332,18 @@ fn cells_by_stream(stream_of: [u16?], streams: Size) -> List<Size> {
   counts
 }
 
+// Whether this is the cell whose entry in `stream_of` is at `index`.
+pub spec fn Drainage.is_at(self, cell: Cell, index: Int) -> Bool {
+  (row, column) = cell
+  row < @rows and column < @columns and index == row * @columns + column
+}
+
 // Returns the cell's index in `stream_of`, or none if it feeds no stream.
 pub fn Drainage.index_of(self, cell: Cell) -> Size? {
+  claim every index, position in @stream_of {
+    (result == index) == (@is_at(cell, index) and position is not none)
+  }
+
   (row, column) = cell
   if row >= @rows or column >= @columns { return none }
   index = row * @columns + column
