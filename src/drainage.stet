@@ -350,13 +350,16 @@ pub fn Drainage.index_of(self, cell: Cell) -> Size? {
   if @stream_of[index] is none { none } else { index }
 }
 
+// Returns this cell's entry in `stream_of`, or none if it's outside the grid.
+pub spec fn Drainage.entry_for(self, cell: Cell) -> Size? {
+  (row, column) = cell
+  if row >= @rows or column >= @columns { return none }
+  Int(try (try @stream_of.get(row * @columns + column)))
+}
+
 // Returns the position in `basins` of the stream that this cell feeds directly.
 pub fn Drainage.stream_fed_by(self, cell: Cell) -> Size? {
-  claim if cell.0 < @rows and cell.1 < @columns {
-    result == @stream_of[cell.0 * @columns + cell.1].map<Size>(stream => stream)
-  } else {
-    result is none
-  }
+  claim result == @entry_for(cell)
 
   Int(try @stream_of[try @index_of(cell)])
 }

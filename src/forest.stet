@@ -1,9 +1,11 @@
 // Everything that an answer depends on, as it is at one moment.
+part proofs/forest
+
 import ./caps { Cap, Room }
 import ./drainage { Basin, Cell, Drainage }
 import ./projection { Land }
 import ./regrowth { Mark, Percent, Tables, Year }
-import ./survey { Footprint }
+import ./survey { Footprint, Outlook }
 
 // `caps` is by the stream's name.
 pub data Forest {
@@ -14,32 +16,125 @@ pub data Forest {
   protected: Set<Cell>,
 }
 
+// The rules, stated cell by cell from the records. `Drainage.is_sound` says what a basin is.
+
+pub spec fn Forest.drains_into(self, cell: Cell, basin: Basin) -> Bool {
+  @drainage.entry_for(cell) is some(stream) and basin.first <= stream < basin.end
+}
+
+// How much of a basin is open in `year`, if the proposal, where there is one, clears these cells.
+pub spec fn Forest.open_in_basin(
+  self,
+  basin: Basin,
+  proposal: Mark?,
+  cells: [Cell],
+  year: Year,
+) -> Int {
+  outlook = Outlook { tables: @tables, proposal, year }
+  survey.open_in_streams(@drainage, @footprints, cells, basin.first, basin.end, outlook)
+}
+
+// With the work done, every cap downstream of it holds in its year and in every year after.
+pub spec fn Forest.fits_caps(self, work: Mark, cells: [Cell]) -> Bool {
+  every basin in @drainage.basins {
+    if @caps.get(basin.stream.name) is some(percent)
+        and cells.any(cell => @drains_into(cell, basin)) {
+      every year: Year {
+        if year >= work.year {
+          @open_in_basin(basin, work, cells, year) <= basin.cells * percent.units
+        }
+      }
+    }
+  }
+}
+
+pub spec fn Forest.allows(self, work: Mark, cells: [Cell]) -> Bool {
+  @fits_caps(work, cells) and every cell in cells { not @protected.has(cell) }
+}
+
+// That much more could be open in any year from the work's on, and no more in the tightest.
+pub spec fn Forest.is_true_room(self, work: Mark, cells: [Cell], room: Room) -> Bool {
+  Cap { basin, percent } = room.cap
+  allowed = basin.cells * percent.units
+  room.tightest_year >= work.year
+    and @open_in_basin(basin, work, cells, room.tightest_year) + room.parts == allowed
+    and every year: Year {
+      if year >= work.year {
+        @open_in_basin(basin, work, cells, year) + room.parts <= allowed
+      }
+    }
+}
+
+// Whether this land has the open area of each basin right, in every year and for any proposal.
+pub spec fn Forest.is_mapped_by(self, land: Land, cells: [Cell]) -> Bool {
+  land.streams.size == @drainage.basins.size and every basin in @drainage.basins {
+    every proposal: Mark? {
+      every year: Year {
+        if basin.first <= basin.end <= land.streams.size {
+          land.open_in_basin(basin, proposal, year) == @open_in_basin(basin, proposal, cells, year)
+        }
+      }
+    }
+  }
+}
+
 // Returns the land with every disturbance on it, and with these cells marked as proposed.
 pub fn Forest.land(self, proposed: [Cell]) -> Land {
-  Land { tables: @tables, streams: survey.patches(@drainage, @footprints, proposed) }
+  claim @is_mapped_by(result, proposed)
+
+  streams = survey.patches(@drainage, @footprints, proposed)
+  prove every basin in @drainage.basins {
+    every proposal: Mark? {
+      every year: Year {
+        if basin.first <= basin.end <= streams.size {
+          streams[basin.first..basin.end].sum(
+            patches => projection.open_in_stream(@tables, patches, proposal, year)
+          ) == @open_in_basin(basin, proposal, proposed, year)
+        }
+      }
+    }
+  } by {
+    @streams_add_up(streams, proposed, basin.first, basin.end, Outlook {
+      tables: @tables,
+      proposal,
+      year,
+    })
+  }
+
+  Land { tables: @tables, streams }
 }
 
 pub fn Forest.cap_on(self, basin: Basin) -> Cap? {
+  claim result?.percent == @caps.get(basin.stream.name)
+  claim if result is some(cap) { cap.basin == basin }
+
   Cap { basin, percent: try @caps.get(basin.stream.name) }
 }
 
-pub spec fn Forest.drains_into(self, cell: Cell, basin: Basin) -> Bool {
-  @drainage.stream_fed_by(cell) is some(stream) and basin.first <= stream < basin.end
+// Whether these are the caps of just the basins that any of these cells drains into.
+pub spec fn Forest.are_caps_below(self, below: [Cap], cells: [Cell]) -> Bool {
+  (every basin in @drainage.basins {
+    if @caps.get(basin.stream.name) is some(percent)
+        and cells.any(cell => @drains_into(cell, basin)) {
+      below.has(Cap { basin, percent })
+    }
+  })
+    and every cap in below {
+      @drainage.basins.has(cap.basin)
+        and @caps.get(cap.basin.stream.name) == cap.percent
+        and cells.any(cell => @drains_into(cell, cap.basin))
+    }
 }
 
-// Returns the cap of each basin that any of these cells drains into.
 pub fn Forest.caps_below(self, cells: [Cell]) -> List<Cap> {
-  claim every basin in @drainage.basins {
-    if @cap_on(basin) is some(cap) and cells.any(cell => @drains_into(cell, basin)) {
-      result.has(cap)
-    }
-  }
-
-  claim every cap in result {
-    @cap_on(cap.basin) == cap and cells.any(cell => @drains_into(cell, cap.basin))
-  }
+  claim @are_caps_below(result, cells)
 
   fed = cells.filter_map(cell => @drainage.stream_fed_by(cell)).sorted()
+  prove every basin in @drainage.basins {
+    fed.any(stream => basin.first <= stream < basin.end)
+      == cells.any(cell => @drains_into(cell, basin))
+  }
+
   @drainage.basins.filter_map(basin => if has_between(fed, basin.first, basin.end) {
     @cap_on(basin)
   } else {
@@ -59,19 +154,15 @@ pub type Verdict = fits | over_cap(first_year: Year?) | protected(cells: List<Ce
 
 pub data Answer { verdict: Verdict, rooms: List<Room> }
 
-pub spec fn Forest.fits_caps(self, work: Mark, cells: [Cell]) -> Bool {
-  caps.fits(@land(cells), @caps_below(cells), work)
-}
-
-pub spec fn Forest.allows(self, work: Mark, cells: [Cell]) -> Bool {
-  @fits_caps(work, cells) and every cell in cells { not @protected.has(cell) }
-}
-
 // Judges a harvest or a road on these cells, which could be put off until `last_year` at most.
 pub fn Forest.judge(self, work: Mark, cells: [Cell], last_year: Year) -> Answer {
   require work.year <= last_year
   claim (result.verdict is :fits) == @allows(work, cells)
   claim (result.verdict is :protected(_)) == cells.any(cell => @protected.has(cell))
+  claim if result.verdict is :protected(listed) {
+    listed == cells.filter(cell => @protected.has(cell))
+  }
+
   claim if result.verdict is :over_cap(first_year) {
     (first_year is none
         or (first_year is some(first)
@@ -84,14 +175,20 @@ pub fn Forest.judge(self, work: Mark, cells: [Cell], last_year: Year) -> Answer 
       }
   }
 
-  claim result.rooms.map(room => room.cap) == @caps_below(cells)
-  claim every room in result.rooms { caps.is_true_room(@land(cells), work, room) }
+  claim @are_caps_below(result.rooms.map(room => room.cap), cells)
+  claim every room in result.rooms { @is_true_room(work, cells, room) }
 
   // A forester is never told both that the work fits and that it overdraws a basin.
   claim if result.verdict is :fits { result.rooms.all(room => room.parts >= 0) }
 
   (land, below) = (@land(cells), @caps_below(cells))
   rooms = caps.rooms(land, below, work)
+  prove every year: Year {
+    caps.fits(land, below, Mark { ..work, year }) == @fits_caps(Mark { ..work, year }, cells)
+  } by {
+    @land_fits_as_cells_do(land, below, Mark { ..work, year }, cells)
+  }
+
   protected = cells.filter(cell => @protected.has(cell))
   if not protected.is_empty() { return Answer { verdict: :protected(protected), rooms } }
 

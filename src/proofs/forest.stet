@@ -1,0 +1,47 @@
+// Why an answer that's worked out from patches holds cell by cell.
+part of forest
+
+proof fn Forest.streams_add_up(
+  self,
+  streams: [List<projection.Patch>],
+  cells: [Cell],
+  first: Size,
+  end: Size,
+  outlook: Outlook,
+) {
+  require first <= end <= streams.size
+  require every stream, patches in streams {
+    projection.open_in_stream(outlook.tables, patches, outlook.proposal, outlook.year)
+      == survey.open_in_streams(@drainage, @footprints, cells, stream, stream + 1, outlook)
+  }
+
+  decreases end
+  claim streams[first..end].sum(
+    patches => projection.open_in_stream(outlook.tables, patches, outlook.proposal, outlook.year)
+  ) == survey.open_in_streams(@drainage, @footprints, cells, first, end, outlook)
+
+  if first < end {
+    @streams_add_up(streams, cells, first, end - 1, outlook)
+    @runs_join(cells, first, end - 1, end, outlook)
+  }
+}
+
+proof fn Forest.runs_join(
+  self,
+  cells: [Cell],
+  first: Int,
+  middle: Int,
+  end: Int,
+  outlook: Outlook,
+) {
+  require first <= middle <= end
+  claim survey.open_in_streams(@drainage, @footprints, cells, first, end, outlook)
+    == survey.open_in_streams(@drainage, @footprints, cells, first, middle, outlook)
+      + survey.open_in_streams(@drainage, @footprints, cells, middle, end, outlook)
+}
+
+proof fn Forest.land_fits_as_cells_do(self, land: Land, below: [Cap], work: Mark, cells: [Cell]) {
+  require @is_mapped_by(land, cells), @are_caps_below(below, cells)
+  require every cap in below { cap.basin.first <= cap.basin.end <= land.streams.size }
+  claim caps.fits(land, below, work) == @fits_caps(work, cells)
+}
