@@ -50,6 +50,8 @@ pub type SentCells = List<Cell> where not it.is_empty(), "must have at least one
 
 // Returns the cells in order, with each one once.
 pub fn distinct(cells: [Cell]) -> List<Cell> {
+  claim every cell: Cell { result.has(cell) == cells.has(cell) }
+
   var sorted = cells.sorted()
   sorted.dedup()
   sorted

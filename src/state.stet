@@ -1,4 +1,6 @@
 // The stored data, and the rules that every change to it has to pass.
+part proofs/state
+
 import server/saved_state { Tx }
 import server/store
 import ./drainage { Cell, Drainage }
@@ -6,6 +8,7 @@ import ./forest { Answer, Forest }
 import ./records { Disturbance, ProtectedArea, Signature }
 import ./regrowth { Mark, Percent, Year }
 import ./roles { rank_may }
+import ./survey { Footprint }
 
 // The key of the one row in a table that holds a single large value. As a plain field of State,
 // the value would be copied by every change.
@@ -26,32 +29,44 @@ pub const database = saved_state.Database<State>.new()
 pub fn State.empty() -> State { State {} }
 
 // This has no streams or cells until the ecologists supply a grid.
-pub fn State.drainage(self) -> Drainage { @drainage_row.get(current) else Drainage.empty() }
+pub fn State.drainage(self) -> Drainage {
+  claim if @drainage_row.row(current) is some(stored) {
+    result == stored
+  } else {
+    result.is_sound() and result.rows == 0
+  }
+
+  @drainage_row.get(current) else Drainage.empty()
+}
 
 pub fn State.set_drainage(edit self, take drainage: Drainage) {
+  claim @drainage() == old drainage
+
   @drainage_row.put(current, drainage)
 }
 
 pub fn State.regrowth_tables(self) -> regrowth.Tables {
+  claim result == (@regrowth_row.row(current) else regrowth.no_regrowth)
+
   @regrowth_row.get(current) else regrowth.no_regrowth
 }
 
 pub fn State.set_regrowth_tables(edit self, take tables: regrowth.Tables) {
+  claim @regrowth_tables() == old tables
+
   @regrowth_row.put(current, tables)
 }
 
 pub fn State.forest(self) -> Forest {
-  // Every disturbance counts unless it's withdrawn, and so does every cap.
-  claim every id: Text {
-    if @disturbances.row(id) is some(row) and row.withdrawn is none {
-      result.footprints.has(row.footprint())
-    }
-  }
-
-  claim result.footprints.size == @disturbances.entries().count(((_, row)) => row.withdrawn is none)
+  claim result.drainage == @drainage() and result.tables == @regrowth_tables()
   claim every stream: Text { result.caps.get(stream) == @caps.row(stream) }
+  claim every cell: Cell { result.protected.has(cell) == @protects(cell) }
 
-  standing = @disturbances.all().values().filter(row => row.withdrawn is none)
+  claim result.footprints == footprints_in(@disturbances.entries())
+
+  rows = @disturbances.all().values()
+  standing = rows.filter(row => row.withdrawn is none)
+  proof rows_give_footprints(@disturbances.entries(), rows)
   Forest {
     drainage: @drainage(),
     tables: @regrowth_tables(),
@@ -61,12 +76,21 @@ pub fn State.forest(self) -> Forest {
   }
 }
 
-fn State.protected_cells(self) -> Set<Cell> {
-  claim every id: Text {
-    if @protected_areas.row(id) is some(area) {
-      every cell in area.cells.value { result.has(cell) }
-    }
+// Every disturbance counts once, unless it's withdrawn.
+pub spec fn footprints_in(entries: [(Text, Disturbance)]) -> List<Footprint> {
+  entries
+    .filter(((_, row)) => row.withdrawn is none)
+    .map(((_, row)) => Footprint { mark: row.mark, cells: row.cells })
+}
+
+pub spec fn State.protects(self, cell: Cell) -> Bool {
+  any id: Text {
+    @protected_areas.row(id) is some(area) and area.cells.has(cell)
   }
+}
+
+fn State.protected_cells(self) -> Set<Cell> {
+  claim every cell: Cell { result.has(cell) == @protects(cell) }
 
   var cells = Set<Cell>()
   for area in @protected_areas.all().values() { cells.extend(area.cells.value) }
