@@ -366,6 +366,8 @@ pub fn Drainage.stream_fed_by(self, cell: Cell) -> Size? {
 
 // Fails with 400 if a cell feeds no stream, since no cap could then be checked for it.
 pub fn Drainage.check_in_watersheds(self, cells: [Cell]) {
+  claim succeeds == cells.all(cell => @entry_for(cell) is not none)
+
   for (row, column) in cells {
     if @index_of((row, column)) is none {
       fail error.bad_request(

@@ -102,8 +102,7 @@ fn State.has_every_capped_stream(self) -> Bool {
   @caps.all().keys().all(name => names.has(name))
 }
 
-// This is the only way that work is approved. It judges and saves in one change, so two proposals
-// can't both be given the same room.
+// Judges and saves in one change, so two proposals can't both be given the same room.
 pub fn State.approve_if_it_fits(
   edit self,
   id: Str,
@@ -167,12 +166,31 @@ fn may_withdraw(rank: Int, now: Moment, was: Disturbance, edited: Disturbance) -
   Disturbance { ..edited, withdrawn: none } == was and rank_may(rank, was.action_to_withdraw(now))
 }
 
-// Whether someone of this rank may put such a disturbance on record.
-fn may_add(rank: Int, added: Disturbance) -> Bool {
+// Whether someone of this rank may put such a disturbance on record now. Work that's dated in the
+// past would count as partly regrown, and a plan that's called observed would skip the caps.
+fn may_add(rank: Int, now: Moment, added: Disturbance) -> Bool {
+  ahead = added.mark.year - records.year_of(now)
   match (added.basis, added.mark.kind) {
-    (:approved, _) => rank_may(rank, :plan_work)
-    (:observed, :fire) => rank_may(rank, :record_fires)
-    (:observed, :harvest | :road) => rank_may(rank, :correct_history)
+    (:approved, :harvest | :road) => rank_may(rank, :plan_work) and ahead >= 0
+    (:approved, :fire) => false
+    (:observed, :fire) => rank_may(rank, :record_fires) and ahead <= 0
+    (:observed, :harvest | :road) => rank_may(rank, :correct_history) and ahead <= 0
+  }
+}
+
+// Whether any work that a change approves was allowed just before it. The change does nothing else,
+// so it can't give the same room out twice, or lower a cap after the work was judged.
+spec fn approves_only_what_fits(before: State, after: State) -> Bool {
+  every id: Text {
+    if before.disturbances.row(id) is none
+        and after.disturbances.row(id) is some(added)
+        and added.basis is :approved {
+      before.forest() returns _
+        and before.forest().allows(added.mark, added.cells.value)
+        and added.cells.all(cell => before.drainage().entry_for(cell) is not none)
+        and after.disturbances.differs_only_at(before.disturbances, id)
+        and identical(after, State { ..before, disturbances: after.disturbances })
+    }
   }
 }
 
@@ -206,7 +224,7 @@ pub State is saved_state.Stored {
     by_right_role = disturbances.all_changes(
       before.disturbances,
       (_, was, row) => match (was, row) {
-        (none, some(added)) => may_add(tx.role, added)
+        (none, some(added)) => may_add(tx.role, tx.now, added)
         (some(earlier), some(edited)) => may_withdraw(tx.role, tx.now, earlier, edited)
         (_, none) => false
       },
@@ -217,5 +235,10 @@ pub State is saved_state.Stored {
       by_right_role,
     )
     proved require kept_records
+
+    // This is proved for every route and never run, since it would judge each proposal twice.
+    if not tx.skips_proof {
+      proved require approves_only_what_fits(before, after)
+    }
   }
 }

@@ -59,6 +59,16 @@ test "only foresters get work approved" {
   expect allowed_roles(State {}, state => approve(edit state, 1970)) == [:forester]
 }
 
+test "nobody approves a fire or work in the past, or observes what's still to come" {
+  expect allowed_roles(State {}, state => approve(edit state, 1969)) == []
+  expect allowed_roles(State {}, state => {
+    _ = state.approve_if_it_fits("1", Mark { kind: :fire, year: 1970 }, [(0, 0)], 2070, signed())
+  }) == []
+
+  coming = Mark { kind: each(regrowth.Kind.all), year: 1971 }
+  expect allowed_roles(State {}, state => state.add_observed("1", coming, [(0, 0)], signed())) == []
+}
+
 test "only the council changes protected areas" {
   area = ProtectedArea {
     cells: Frozen.of<List<Cell>>([(0, 0)]),
