@@ -53,6 +53,12 @@ fn set_map(
     }
 
     state.set_drainage(new)
+    if not state.has_every_capped_stream() {
+      fail error.conflict(
+        "The map leaves out a stream that has a cap. The council has to lift that first."
+      )
+    }
+
     http.empty(204)
   })
 }

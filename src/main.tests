@@ -196,7 +196,10 @@ test "a cap stays on its stream through a new map, until the council lifts it" {
     expect council.get("/basins").json_at("basins.1.cap_percent") == "20.00"
 
     renamed = map.replace("Creek", "Brook/Spring")
-    expect ecologist.put("/map", renamed).status() == 409
+    refused = ecologist.put("/map", renamed)
+    expect refused.status() == 409 and refused.text_at("error") == "conflict"
+    expect refused.text_at("message").contains("leaves out a stream that has a cap")
+    expect council.get("/basins").text_at("basins.1.stream") == "Creek"
     expect council.delete("/caps/Creek").status() == 204
     expect council.delete("/caps/Creek").status() == 404
     expect ecologist.put("/map", renamed).status() == 204

@@ -97,7 +97,26 @@ fn State.protected_cells(self) -> Set<Cell> {
   cells
 }
 
-fn State.has_every_capped_stream(self) -> Bool {
+pub spec fn State.maps_every_cap(self) -> Bool {
+  every stream: Text {
+    if @caps.row(stream) is not none {
+      @drainage_row.row(current) is some(drainage)
+        and drainage.basins.any(basin => basin.stream.name == stream)
+    }
+  }
+}
+
+// The claims about caps speak of the map's basins. This says that those are the true ones, and
+// that no cap is overlooked for want of one. A new server has it, and `State.rules` keeps it.
+pub spec fn State.is_valid(self) -> Bool {
+  @maps_every_cap() and if @drainage_row.row(current) is some(drainage) { drainage.is_sound() }
+}
+
+pub proof fn new_state_is_valid() { claim State {}.is_valid() }
+
+pub fn State.has_every_capped_stream(self) -> Bool {
+  claim result == @maps_every_cap()
+
   names = Set.of(@drainage().basins.map<Text>(basin => basin.stream.name))
   @caps.all().keys().all(name => names.has(name))
 }
@@ -208,11 +227,10 @@ pub State is saved_state.Stored {
     proved require kept_council
 
     // Otherwise an ecologist could lift a cap by renaming its stream.
-    tx.guard_rule(
-      "a new map has every capped stream",
-      drainage_row.all_changes(before.drainage_row, (_, _, _) => after.has_every_capped_stream()),
-      message: "The map leaves out a stream that has a cap. The council has to lift that first.",
-    )
+    keeps_streams =
+      drainage_row.all_changes(before.drainage_row, (_, _, _) => after.has_every_capped_stream())
+    kept_streams = tx.keeps_rule("a new map has every capped stream", keeps_streams)
+    proved require kept_streams
 
     is_ecologist = rank_may(tx.role, :supply_ecology)
     by_ecologist = regrowth_row.all_changes(before.regrowth_row, (_, _, _) => is_ecologist)
@@ -236,8 +254,9 @@ pub State is saved_state.Stored {
     )
     proved require kept_records
 
-    // This is proved for every route and never run, since it would judge each proposal twice.
+    // These are proved for every route, and never run.
     if not tx.skips_proof {
+      proved require if before.is_valid() { after.is_valid() }
       proved require approves_only_what_fits(before, after)
     }
   }

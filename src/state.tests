@@ -51,6 +51,12 @@ test "only the council changes caps" {
   expect allowed_roles(capped, state => state.caps.remove("Creek")) == [:council]
 }
 
+test "nobody supplies a map that leaves out a capped stream" {
+  var capped = State {}
+  capped.caps.put("Creek", 20)
+  expect allowed_roles(capped, state => state.set_drainage(Drainage.empty())) == []
+}
+
 fn approve(edit state: State, year: Year) {
   _ = state.approve_if_it_fits("1", Mark { kind: :harvest, year }, [(0, 0)], 2070, signed())
 }
