@@ -1,41 +1,132 @@
 // Finds approved work that wouldn't be approved now, since a fire, the council or the ecologists
 // have changed something. It keeps its room, and people decide what to withdraw.
+part proofs/holds
+
 import json { Json }
-import ./drainage { Cell }
+import ./caps { Cap }
+import ./drainage { Basin, Cell }
 import ./forest { Forest }
+import ./projection { Land }
 import ./regrowth { Year }
+import ./survey { Outlook }
 
 pub type Hold = protected | off_map | over_cap
 pub Hold is Json
 
+// Whether what's on record leaves more of this basin open in `year` than its cap allows.
+pub spec fn is_over_cap(forest: Forest, basin: Basin, year: Year) -> Bool {
+  forest.caps.get(basin.stream.name) is some(percent)
+    and forest.open_in_basin(basin, none, [], year) > basin.cells * percent.units
+}
+
+// Whether any basin that this stream is part of is over its cap in `from` or a later year.
+pub spec fn is_over_downstream(forest: Forest, stream: Int, from: Year) -> Bool {
+  any basin in forest.drainage.basins {
+    basin.first <= stream < basin.end
+      and any year: Year { year >= from and is_over_cap(forest, basin, year) }
+  }
+}
+
+// The rule itself, for work that's on record.
+pub spec fn hold_due(forest: Forest, year: Year, cells: [Cell]) -> Hold? {
+  if cells.any(cell => forest.protected.has(cell)) { return :protected }
+  if cells.any(cell => forest.drainage.entry_for(cell) is none) { return :off_map }
+  if cells.any(
+    cell => forest.drainage.entry_for(cell) is some(stream)
+      and is_over_downstream(forest, stream, year)
+  ) {
+    return :over_cap
+  }
+
+  none
+}
+
 // For each stream, `over_until` is the last year in which a basin that it's part of is over its
 // cap. That's only looked for up to the last disturbance, since no work begins later.
-pub type Holds { forest: read Forest, over_until: List<Year?> }
-
-pub fn Holds.of(forest: Forest, this_year: Year) -> Holds {
-  land = forest.land([])
-  caps = forest.drainage.basins.filter_map(basin => forest.cap_on(basin))
-  basins = caps.map(cap => cap.basin)
-
-  var last_over = List<Year?>.filled(caps.size, none)
-  for year in this_year..=land.last_disturbed(this_year) {
-    for at, open in land.open_areas(basins, none, year) {
-      if open > caps[at].allowance() { last_over[at] = year }
+pub type Holds {
+  pub readonly forest: read Forest,
+  pub readonly this_year: Year,
+  over_until: List<Year?>,
+}
+  claim every stream, until in @over_until {
+    every year: Year {
+      if @this_year <= year and @forest.footprints.any(each => each.mark.year >= year) {
+        reaches(until, year) == is_over_downstream(@forest, stream, year)
+      }
     }
   }
 
-  var over_until = List<Year?>.filled(forest.drainage.basins.size, none)
-  for at, basin in basins {
-    year = last_over[at] else continue
-    for edit until in over_until[basin.first..basin.end] { until = max(until else year, year) }
+pub fn Holds.of(forest: Forest, this_year: Year) -> Holds {
+  claim identical(result.forest, forest) and result.this_year == this_year
+
+  caps = forest.drainage.basins.filter_map(basin => forest.cap_on(basin))
+  var last_year = this_year
+  for footprint in forest.footprints { last_year = max(last_year, footprint.mark.year) }
+
+  last_over = last_years_over(forest, caps, this_year, last_year)
+  over_until = latest_by_stream(forest.drainage.basins.size, caps, last_over)
+  prove every stream, until in over_until {
+    every year: Year {
+      if this_year <= year <= last_year {
+        reaches(until, year) == is_over_downstream(forest, stream, year)
+      }
+    }
+  } by {
+    finds_every_hold(forest, caps, last_over, stream, until, this_year, year, last_year)
   }
 
-  Holds { forest, over_until }
+  Holds { forest, this_year, over_until }
+}
+
+// Returns, for each cap, the last of the years `from..=last` in which its basin is over it.
+fn last_years_over(forest: Forest, caps: [Cap], from: Year, last: Year) -> List<Year?> {
+  proved require from <= last, are_caps_of(forest, caps)
+  claim result.size == caps.size
+  claim every at, cap in caps { is_last_over(forest, cap.basin, result[at], from, last + 1) }
+
+  (land, basins) = (forest.land([]), caps.map(cap => cap.basin))
+  var last_over = List<Year?>.filled(caps.size, none)
+  for year in from..last + 1 {
+    invariant last_over.size == caps.size
+    invariant every at, cap in caps { is_last_over(forest, cap.basin, last_over[at], from, year) }
+
+    areas = land.open_areas(basins, none, year)
+    prove every at, cap in caps {
+      (areas[at] > cap.basin.cells * cap.percent.units) == is_over_cap(forest, cap.basin, year)
+    }
+
+    last_over = List<Year?>.filled_by(caps.size, at => if areas[at] > caps[at].allowance() {
+      year
+    } else {
+      last_over[at]
+    })
+  }
+
+  last_over
+}
+
+// Gives each stream the latest of the years of the capped basins that it's part of.
+fn latest_by_stream(streams: Size, caps: [Cap], years: [Year?]) -> List<Year?> {
+  proved require years.size == caps.size
+  claim every stream, until in result { is_latest(until, stream, caps, years, caps.size) }
+
+  var latest = List<Year?>.filled(streams, none)
+  for at, cap in caps {
+    invariant every stream, until in latest { is_latest(until, stream, caps, years, at) }
+
+    year = years[at] else continue
+    for edit until in latest[cap.basin.first..cap.basin.end] { until = max(until else year, year) }
+  }
+
+  latest
 }
 
 // Returns why approved work shouldn't go ahead, if it shouldn't. Its year can't be a past one.
 pub fn Holds.on(self, year: Year, cells: [Cell]) -> Hold? {
   claim (result == Hold.protected) == cells.any(cell => @forest.protected.has(cell))
+  claim if year >= @this_year and @forest.footprints.any(each => each.mark.year == year) {
+    result == hold_due(@forest, year, cells)
+  }
 
   if cells.any(cell => @forest.protected.has(cell)) { return :protected }
   streams = cells.filter_map(cell => @forest.drainage.stream_fed_by(cell))
