@@ -3,10 +3,12 @@ import error
 import json { Json }
 import server/http { Created, Reply, Request, Response, SignedIn }
 import server/saved_state { Tx }
+import server/store
 import server/verbs { Verbs }
 import ./access
 import ./drainage { Cell }
-import ./holds { Hold, Holds }
+import ./forest { Forest }
+import ./holds { Hold, Holds, hold_due }
 import ./records { Disturbance, Recorded, SentCells, Signature, Wanted }
 import ./regrowth { Kind, Mark, Year }
 import ./state { database, State }
@@ -76,17 +78,39 @@ data Entry is Json {
   cells: List<Cell>? = none,
 }
 
-fn standing(disturbance: Disturbance, holds: Holds, this_year: Year) -> (Status, Hold?) {
+// Whether an entry shows how this disturbance really stands.
+spec fn Entry.is_true_of(self, disturbance: Disturbance, forest: Forest, this_year: Year) -> Bool {
+  Disturbance { mark, cells, basis, withdrawn, .. } = disturbance
+  is_planned = withdrawn is none and basis is :approved and mark.year >= this_year
+  hold = if is_planned { hold_due(forest, mark.year, cells.value) } else { none }
+  (@kind, @year, @cell_count) == (mark.kind, mark.year, cells.size)
+    and @hold == hold
+    and match @status {
+      :approved => is_planned and hold is none
+      :on_hold => hold is not none
+      :past => withdrawn is none and basis is :approved and mark.year < this_year
+      :observed => withdrawn is none and basis is :observed
+      :withdrawn => withdrawn is not none
+    }
+}
+
+fn standing(disturbance: Disturbance, holds: Holds) -> (Status, Hold?) {
   if disturbance.withdrawn is not none { return (:withdrawn, none) }
   if disturbance.basis is :observed { return (:observed, none) }
-  if disturbance.mark.year < this_year { return (:past, none) }
+  if disturbance.mark.year < holds.this_year { return (:past, none) }
   hold = holds.on(disturbance.mark.year, disturbance.cells.value)
   (if hold is none { :approved } else { :on_hold }, hold)
 }
 
-fn entry(id: Str, disturbance: Disturbance, holds: Holds, this_year: Year) -> Entry {
+fn entry(id: Str, disturbance: Disturbance, holds: Holds) -> Entry {
+  claim result.id == id
+  claim if disturbance.withdrawn is not none
+      or holds.forest.footprints.has(disturbance.footprint()) {
+    result.is_true_of(disturbance, holds.forest, holds.this_year)
+  }
+
   Disturbance { mark, cells, recorded, withdrawn, .. } = disturbance
-  (status, hold) = standing(disturbance, holds, this_year)
+  (status, hold) = standing(disturbance, holds)
   Entry {
     id,
     kind: mark.kind,
@@ -103,28 +127,80 @@ data Filter is http.Query { status: Status? = none }
 data Entries { disturbances: List<Entry>, next: Text? }
 Entries is Json { writes_null = true }
 
+// Returns the disturbance's entry, if it's one of those that were asked for.
+fn Filter.entry(self, id: Str, disturbance: Disturbance, holds: Holds) -> Entry? {
+  claim if result is some(shown) {
+    shown.id == id
+      and (@status is none or @status == shown.status)
+      and if disturbance.withdrawn is not none
+          or holds.forest.footprints.has(disturbance.footprint()) {
+            shown.is_true_of(disturbance, holds.forest, holds.this_year)
+          }
+  }
+
+  found = entry(id, disturbance, holds)
+  if @status is none or @status == found.status { found } else { none }
+}
+
 fn list(_: SignedIn<Text>, request: Request, wanted: Wanted, filter: Filter) -> Entries {
   this_year = records.year_of(Clock.now())
-  database.read(request, state => {
-    forest = state.forest()
-    holds = Holds.of(forest, this_year)
-    page = state.disturbances.all().page<Entry>(wanted.from, wanted.limit, (id, row) => {
-      found = entry(id, row, holds, this_year)
-      if filter.status is none or filter.status == found.status { found } else { none }
-    })
+  database.read(request, state => page_of_entries(state, this_year, wanted, filter))
+}
 
-    Entries { disturbances: page.items, next: page.next }
-  })
+fn page_of_entries(state: State, this_year: Year, wanted: Wanted, filter: Filter) -> Entries {
+  claim if state.forest() returns now {
+    every shown in result.disturbances {
+      state.disturbances.row(shown.id) is some(row) and shown.is_true_of(row, now, this_year)
+    }
+  }
+
+  forest = state.forest()
+  filter.page(state.disturbances, Holds.of(forest, this_year), wanted)
+}
+
+fn Filter.page(
+  self,
+  rows: store.Table<Text, Disturbance>,
+  holds: Holds,
+  wanted: Wanted,
+) -> Entries {
+  proved require every id: Text {
+    if rows.row(id) is some(row) and row.withdrawn is none {
+      holds.forest.footprints.has(row.footprint())
+    }
+  }
+
+  claim every shown in result.disturbances {
+    rows.row(shown.id) is some(row)
+      and shown.is_true_of(row, holds.forest, holds.this_year)
+      and (@status is none or @status == shown.status)
+  }
+
+  page = rows.all().page<Entry>(wanted.from, wanted.limit, (id, row) => @entry(id, row, holds))
+  prove every shown in page.items {
+    any id: Text {
+      rows.row(id) is some(row) and @entry(id, row, holds) is some(made) and made == shown
+    }
+  }
+
+  Entries { disturbances: page.items, next: page.next }
 }
 
 fn show(_: SignedIn<Text>, request: Request, id: Str) -> Entry {
   this_year = records.year_of(Clock.now())
-  database.read(request, state => {
-    disturbance = error.found(state.disturbances.get(id))
-    forest = state.forest()
-    Entry {
-      ..entry(id, disturbance, Holds.of(forest, this_year), this_year),
-      cells: disturbance.cells.value,
-    }
-  })
+  database.read(request, state => full_entry(state, this_year, id))
+}
+
+fn full_entry(state: State, this_year: Year, id: Str) -> Entry {
+  claim if state.disturbances.row(id) is some(row) {
+    succeeds
+      and result.is_true_of(row, state.forest(), this_year)
+      and result.cells == row.cells.value
+  } else {
+    fails
+  }
+
+  disturbance = error.found(state.disturbances.get(id))
+  forest = state.forest()
+  Entry { ..entry(id, disturbance, Holds.of(forest, this_year)), cells: disturbance.cells.value }
 }
