@@ -11,6 +11,7 @@ import ./forest { Forest }
 import ./holds { Hold, Holds, hold_due }
 import ./records { Disturbance, Recorded, SentCells, Signature, Wanted }
 import ./regrowth { Kind, Mark, Year }
+import ./roles { Role }
 import ./state { database, State }
 
 pub fn add_routes(edit router: http.Router<Text>) {
@@ -24,10 +25,25 @@ pub fn add_routes(edit router: http.Router<Text>) {
 data NewFire is Json { year: Year, cells: SentCells }
 
 fn record_fire(caller: SignedIn<Text>, request: Request, fire: NewFire) -> Response {
-  database.write(request, caller, (state, tx) => {
-    access.permit(tx.role, :record_fires)
-    record(edit state, edit tx, Mark { kind: :fire, year: fire.year }, fire.cells)
-  })
+  database.write(request, caller, (state, tx) => save_fire(edit state, edit tx, fire))
+}
+
+fn save_fire(edit state: State, edit tx: Tx, fire: NewFire) -> Response {
+  // These are the only grounds for refusing a fire, so no cap or protected area is one.
+  claim succeeds
+    == ([Role.council.rank, Role.ecologist.rank, Role.forester.rank].has(old tx.role)
+      and fire.year <= records.year_of(old tx.now)
+      and fire.cells.all(cell => (old state).drainage().has(cell)))
+  claim if succeeds {
+    result.status == 201
+      and state.has_observed(old state, Mark { kind: :fire, year: fire.year }, fire.cells)
+  }
+
+  // Nor can it run out of time or memory in projecting them.
+  claim never uses State.forest
+
+  access.permit(tx.role, :record_fires)
+  record(edit state, edit tx, Mark { kind: :fire, year: fire.year }, fire.cells)
 }
 
 data PastWork is Json { kind: Kind, year: Year, cells: SentCells }
@@ -40,7 +56,6 @@ fn record_past_work(caller: SignedIn<Text>, request: Request, past: PastWork) ->
   })
 }
 
-// This doesn't look at the caps or the protected areas, so nothing about them can refuse a fire.
 fn record(edit state: State, edit tx: Tx, mark: Mark, cells: [Cell]) -> Response {
   error.check(mark.year <= records.year_of(tx.now), "that year is still to come", code: "bad_year")
   state.drainage().check_on_grid(cells)

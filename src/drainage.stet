@@ -378,6 +378,8 @@ pub fn Drainage.check_in_watersheds(self, cells: [Cell]) {
   }
 }
 
+pub spec fn Drainage.has(self, cell: Cell) -> Bool { cell.0 < @rows and cell.1 < @columns }
+
 // Fails with 400 if a cell is outside the grid. One that's inside it needn't feed a stream.
 pub fn Drainage.check_on_grid(self, cells: [Cell]) {
   for (row, column) in cells {

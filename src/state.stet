@@ -159,6 +159,19 @@ pub fn State.approve_if_it_fits(
   answer
 }
 
+// Whether this is `was` with one more disturbance that counts, on just these cells.
+pub spec fn State.has_observed(self, was: State, mark: Mark, cells: [Cell]) -> Bool {
+  any id: Text {
+    was.disturbances.row(id) is none
+      and @disturbances.differs_only_at(was.disturbances, id)
+      and @disturbances.row(id) is some(saved)
+      and saved.mark == mark
+      and saved.basis is :observed
+      and saved.withdrawn is none
+      and every cell: Cell { saved.cells.has(cell) == cells.has(cell) }
+  }
+}
+
 pub fn State.add_observed(
   edit self,
   id: Str,
