@@ -2,6 +2,7 @@
 import error
 import json { Json }
 import server/http { Request, Response, SignedIn }
+import server/saved_state { Tx }
 import server/verbs { Verbs }
 import ./access
 import ./basins { Cells }
@@ -9,6 +10,7 @@ import ./drainage { Cell }
 import ./forest { Answer }
 import ./records { SentCells }
 import ./regrowth { Kind, Mark, Percent, Year }
+import ./roles { Role }
 import ./state { database, State }
 
 // How far ahead work may be planned.
@@ -23,10 +25,22 @@ type WorkKind = Kind where it is not :fire, "must be a harvest or a road"
 
 data Proposal is Json { kind: WorkKind = :harvest, year: Year, cells: SentCells }
 
-fn Proposal.work(self) -> Mark { Mark { kind: @kind, year: @year } }
+fn Proposal.work(self) -> Mark {
+  claim result.kind == @kind and result.year == @year
+
+  Mark { kind: @kind, year: @year }
+}
+
+spec fn Proposal.can_be_judged(self, state: State, now: Moment) -> Bool {
+  0 <= @year - records.year_of(now) <= 100
+    and @cells.all(cell => state.drainage().entry_for(cell) is not none)
+}
 
 // Fails with 400 if the proposal can't be judged. Returns the last year that it could be moved to.
 fn Proposal.validate(self, state: State, now: Moment) -> Year {
+  claim succeeds == @can_be_judged(state, now)
+  claim if succeeds { result == records.year_of(now) + 100 }
+
   this_year = records.year_of(now)
   last_year = Year.of(this_year + planning_years) else panic("the clock is before the year 9900")
   error.check(
@@ -38,37 +52,75 @@ fn Proposal.validate(self, state: State, now: Moment) -> Year {
   last_year
 }
 
-// Gives the answer that a proposal would get, and saves nothing.
 fn check_proposal(_: SignedIn<Text>, request: Request, proposal: Proposal) -> AnswerView {
   now = Clock.now()
-  database.read(request, state => {
-    last_year = proposal.validate(state, now)
-    view(
-      state.forest().judge(proposal.work(), records.distinct(proposal.cells), last_year),
+  database.read(request, state => dry_run(state, now, proposal))
+}
+
+// Gives the answer that a proposal would get, and saves nothing.
+fn dry_run(state: State, now: Moment, proposal: Proposal) -> AnswerView {
+  claim succeeds == proposal.can_be_judged(state, now)
+  claim if succeeds {
+    result.shows(
+      state.forest()
+        .judge(proposal.work(), records.distinct(proposal.cells), proposal.validate(state, now)),
       proposal.year,
     )
-  })
+  }
+
+  last_year = proposal.validate(state, now)
+  view(
+    state.forest().judge(proposal.work(), records.distinct(proposal.cells), last_year),
+    proposal.year,
+  )
 }
 
 fn propose(caller: SignedIn<Text>, request: Request, proposal: Proposal) -> Response {
   database.write(request, caller, (state, tx) => {
-    access.permit(tx.role, :plan_work)
-    last_year = proposal.validate(state, tx.now)
-    id = tx.new_id()
-    answer = state.approve_if_it_fits(
-      id,
-      proposal.work(),
-      records.distinct(proposal.cells),
-      last_year,
-      records.signature(tx),
-    )
-    reply = view(answer, proposal.year)
-    if answer.verdict is :fits {
-      http.json_of(201, AnswerView { ..reply, id })
-    } else {
-      http.json(409, json.encode(AnswerView { ..reply, error: reply.verdict }))
-    }
+    reply = decide(edit state, edit tx, proposal)
+    if reply.id is none { http.json(409, json.encode(reply)) } else { http.json_of(201, reply) }
   })
+}
+
+fn decide(edit state: State, edit tx: Tx, proposal: Proposal) -> AnswerView {
+  claim succeeds
+    == (old tx.role == Role.forester.rank and proposal.can_be_judged(old state, old tx.now))
+
+  // A forester is told just what a dry run would have told them.
+  claim if succeeds {
+    AnswerView { ..result, id: none, error: none } == dry_run(old state, old tx.now, proposal)
+  }
+
+  // The work is saved as it was proposed if it fits, and otherwise nothing is.
+  claim if succeeds {
+    if result.id is some(id) {
+      result.verdict == "fits"
+        and state.disturbances.row(id) is some(saved)
+        and saved.mark == proposal.work()
+        and saved.cells.value == records.distinct(proposal.cells)
+        and saved.basis is :approved
+        and saved.withdrawn is none
+    } else {
+      result.verdict != "fits" and identical(state, old state)
+    }
+  }
+
+  access.permit(tx.role, :plan_work)
+  last_year = proposal.validate(state, tx.now)
+  id = tx.new_id()
+  answer = state.approve_if_it_fits(
+    id,
+    proposal.work(),
+    records.distinct(proposal.cells),
+    last_year,
+    records.signature(tx),
+  )
+  reply = view(answer, proposal.year)
+  if answer.verdict is :fits {
+    AnswerView { ..reply, id }
+  } else {
+    AnswerView { ..reply, error: reply.verdict }
+  }
 }
 
 data RoomView is Json { stream: Text, cap_percent: Percent, tightest_year: Year, room_cells: Cells }
@@ -84,7 +136,26 @@ data AnswerView is Json {
   basins: List<RoomView>,
 }
 
+// Whether this reply says all that the answer does, for work that was proposed for `year`.
+spec fn AnswerView.shows(self, answer: Answer, year: Year) -> Bool {
+  @basins.size == answer.rooms.size
+    and (every at, room in answer.rooms {
+      @basins[at].stream == room.cap.basin.stream.name
+        and @basins[at].cap_percent == room.cap.percent
+        and @basins[at].tightest_year == room.tightest_year
+        and @basins[at].room_cells.units == room.parts
+    })
+    and match answer.verdict {
+      :fits => @verdict == "fits" and @first_year == some(year)
+      :over_cap(first_year) => @verdict == "over_cap" and @first_year == some(first_year)
+      :protected(cells) =>
+        @verdict == "protected" and @first_year is some(none) and @protected_cells == cells
+    }
+}
+
 fn view(answer: Answer, year: Year) -> AnswerView {
+  claim result.shows(answer, year) and result.id is none and result.error is none
+
   basins = answer.rooms.map(room => RoomView {
     stream: room.cap.basin.stream.name,
     cap_percent: room.cap.percent,

@@ -130,6 +130,7 @@ pub fn State.approve_if_it_fits(
   last_year: Year,
   take recorded: Signature,
 ) -> Answer {
+  claim result == (old self).forest().judge(work, old cells, last_year)
   claim (result.verdict is :fits) == (old self).forest().allows(work, old cells)
   claim every area_id: Text {
     if result.verdict is :fits and @protected_areas.row(area_id) is some(area) {
@@ -142,6 +143,8 @@ pub fn State.approve_if_it_fits(
       and @disturbances.row(id) is some(saved)
       and saved.mark == work
       and saved.cells.value == old cells
+      and saved.basis is :approved
+      and saved.withdrawn is none
   } else {
     identical(self, old self)
   }
