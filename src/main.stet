@@ -22,6 +22,7 @@ import ./accounts
 import ./basins
 import ./disturbances
 import ./ecology
+import ./harm
 import ./proposals
 import ./protection
 import ./roles { Role }
