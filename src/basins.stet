@@ -6,6 +6,7 @@ import server/verbs { Verbs }
 import ./access
 import ./caps { Cap }
 import ./drainage { Basin }
+import ./forest { Forest }
 import ./projection { Peak }
 import ./records
 import ./regrowth { Hundredths, Percent, Year }
@@ -23,7 +24,7 @@ pub type Cells = Decimal(4)
 data AsOf is http.Query { year: Year? = none }
 
 // The peak and the room are over `year` and all the years after it.
-data BasinView {
+pub data BasinView {
   stream: Text,
   flows_into: Text?,
   cells: Int,
@@ -35,22 +36,23 @@ data BasinView {
   room_cells: Cells?,
 }
 
-data Basins { year: Year, basins: List<BasinView> }
+pub data Basins { year: Year, basins: List<BasinView> }
 Basins is Json { writes_null = true }
 BasinView is Json { writes_null = true }
 
 fn list(_: SignedIn<Text>, request: Request, as_of: AsOf) -> Basins {
   year = as_of.year else records.year_of(Clock.now())
-  database.read(request, state => {
-    forest = state.forest()
-    (land, basins) = (forest.land([]), forest.drainage.basins[..])
-    (open, peaks) = (land.open_areas(basins, none, year), land.peaks(basins, none, year))
-    views = List.filled_by(
-      basins.size,
-      at => view(basins[at], forest.cap_on(basins[at]), open[at], peaks[at]),
-    )
-    Basins { year, basins: views }
-  })
+  database.read(request, state => report(state.forest(), year))
+}
+
+pub fn report(forest: Forest, year: Year) -> Basins {
+  (land, basins) = (forest.land([]), forest.drainage.basins[..])
+  (open, peaks) = (land.open_areas(basins, none, year), land.peaks(basins, none, year))
+  views = List.filled_by(
+    basins.size,
+    at => view(basins[at], forest.cap_on(basins[at]), open[at], peaks[at]),
+  )
+  Basins { year, basins: views }
 }
 
 fn view(basin: Basin, cap: Cap?, open: Int, peak: Peak) -> BasinView {

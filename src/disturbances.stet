@@ -78,10 +78,10 @@ fn withdraw(caller: SignedIn<Text>, request: Request, id: Str) -> Response {
 }
 
 // Only work that is `approved` may go ahead. Once its year is over it's `past`, and counts as done.
-type Status = approved | on_hold | past | observed | withdrawn
+pub type Status = approved | on_hold | past | observed | withdrawn
 
 // A list leaves out `cells`.
-data Entry is Json {
+pub data Entry is Json {
   id: Text,
   kind: Kind,
   year: Year,
@@ -138,8 +138,8 @@ fn entry(id: Str, disturbance: Disturbance, holds: Holds) -> Entry {
   }
 }
 
-data Filter is http.Query { status: Status? = none }
-data Entries { disturbances: List<Entry>, next: Text? }
+pub data Filter is http.Query { status: Status? = none }
+pub data Entries { disturbances: List<Entry>, next: Text? }
 Entries is Json { writes_null = true }
 
 // Returns the disturbance's entry, if it's one of those that were asked for.
@@ -162,7 +162,7 @@ fn list(_: SignedIn<Text>, request: Request, wanted: Wanted, filter: Filter) -> 
   database.read(request, state => page_of_entries(state, this_year, wanted, filter))
 }
 
-fn page_of_entries(state: State, this_year: Year, wanted: Wanted, filter: Filter) -> Entries {
+pub fn page_of_entries(state: State, this_year: Year, wanted: Wanted, filter: Filter) -> Entries {
   claim if state.forest() returns now {
     every shown in result.disturbances {
       state.disturbances.row(shown.id) is some(row) and shown.is_true_of(row, now, this_year)
@@ -206,7 +206,7 @@ fn show(_: SignedIn<Text>, request: Request, id: Str) -> Entry {
   database.read(request, state => full_entry(state, this_year, id))
 }
 
-fn full_entry(state: State, this_year: Year, id: Str) -> Entry {
+pub fn full_entry(state: State, this_year: Year, id: Str) -> Entry {
   claim if state.disturbances.row(id) is some(row) {
     succeeds
       and result.is_true_of(row, state.forest(), this_year)

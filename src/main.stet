@@ -23,6 +23,7 @@ import ./basins
 import ./disturbances
 import ./ecology
 import ./harm
+import ./privacy
 import ./proposals
 import ./protection
 import ./roles { Role }

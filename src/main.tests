@@ -331,7 +331,9 @@ test "staff are shown why an area is protected, and contractors only where it is
 test "nothing that a contractor is sent depends on why an area is protected" {
   set_time_limit(5m)
   two_worlds.run(with_server, worlds => {
-    Department { council, contractor, .. } = capped_department()
+    Department { council, forester, contractor, .. } = capped_department()
+    plan = forester.post("/proposals", at(2030, "[0,1]")).text_at("id")
+    expect protect(council, "[1,0]", "camas").status() == 201
     _ = worlds.secretly_either(
       owner: council,
       outsiders: [contractor, anonymous()],
@@ -339,6 +341,16 @@ test "nothing that a contractor is sent depends on why an area is protected" {
       () => protect(council, "[0,1]", "eagles nest here in most years"),
     )
     expect contractor.post("/checks", at(2030, "[0,1]")).text_at("verdict") == "protected"
+    expect contractor.get("/disturbances/{plan}").text_at("hold") == "protected"
+
+    // The proof in privacy.stet doesn't cover how the areas are ordered and paged.
+    expect protect(council, "[1,1]", "cedar grove").status() == 201
+    var from = ""
+    for _ in 0..2 {
+      from = contractor.get("/protected-areas?limit=1&from={from}").text_at("next")
+    }
+
+    expect contractor.get("/protected-areas?limit=1&from={from}").json_at("next") == "null"
   })
 }
 

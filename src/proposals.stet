@@ -21,9 +21,9 @@ pub fn add_routes(edit router: http.Router<Text>) {
   router.write("POST /proposals", propose)
 }
 
-type WorkKind = Kind where it is not :fire, "must be a harvest or a road"
+pub type WorkKind = Kind where it is not :fire, "must be a harvest or a road"
 
-data Proposal is Json { kind: WorkKind = :harvest, year: Year, cells: SentCells }
+pub data Proposal is Json { kind: WorkKind = :harvest, year: Year, cells: SentCells }
 
 fn Proposal.work(self) -> Mark {
   claim result.kind == @kind and result.year == @year
@@ -58,7 +58,7 @@ fn check_proposal(_: SignedIn<Text>, request: Request, proposal: Proposal) -> An
 }
 
 // Gives the answer that a proposal would get, and saves nothing.
-fn dry_run(state: State, now: Moment, proposal: Proposal) -> AnswerView {
+pub fn dry_run(state: State, now: Moment, proposal: Proposal) -> AnswerView {
   claim succeeds == proposal.can_be_judged(state, now)
   claim if succeeds {
     result.shows(
@@ -123,11 +123,16 @@ fn decide(edit state: State, edit tx: Tx, proposal: Proposal) -> AnswerView {
   }
 }
 
-data RoomView is Json { stream: Text, cap_percent: Percent, tightest_year: Year, room_cells: Cells }
+pub data RoomView is Json {
+  stream: Text,
+  cap_percent: Percent,
+  tightest_year: Year,
+  room_cells: Cells,
+}
 
 // `id` is there once the work is approved, and `error` if it's refused, as in any other refusal.
 // `first_year` is always there, and is null if no year fits.
-data AnswerView is Json {
+pub data AnswerView is Json {
   id: Text? = none,
   error: Text? = none,
   verdict: Text,

@@ -3,10 +3,12 @@
 import error
 import json { Json }
 import server/http { Created, Reply, Request, Response, SignedIn }
+import server/saved_state { Tx }
 import server/verbs { Verbs }
 import ./access
 import ./drainage { Cell }
 import ./records { ProtectedArea, Reason, Recorded, SentCells, Wanted }
+import ./roles { Role }
 import ./state { database, State }
 
 pub fn add_routes(edit router: http.Router<Text>) {
@@ -20,17 +22,32 @@ data NewArea is Json { cells: SentCells, reason: Reason }
 
 fn protect(caller: SignedIn<Text>, request: Request, new: NewArea) -> Response {
   database.write(request, caller, (state, tx) => {
-    access.permit(tx.role, :govern)
-    state.drainage().check_on_grid(new.cells)
-    id = tx.new_id()
-    area = ProtectedArea {
-      cells: Frozen.of(records.distinct(new.cells)),
-      reason: access.hide_reason(new.reason),
-    }
-
-    state.protected_areas.insert(id, area)
-    Created(Recorded { id }).respond()
+    Created(save_area(edit state, edit tx, new)).respond()
   })
+}
+
+fn save_area(edit state: State, edit tx: Tx, new: NewArea) -> Recorded {
+  // The reason has no part in whether the area is saved, or in anything of it that others can see.
+  claim succeeds
+    == (old tx.role == Role.council.rank
+      and new.cells.all(cell => (old state).drainage().has(cell)))
+  claim if succeeds {
+    (any Tx.new_id returned id { id == result.id })
+      and state.protected_areas.row(result.id) is some(area)
+      and area.cells.value == records.distinct(new.cells)
+      and state.protected_areas.differs_only_at(old state.protected_areas, result.id)
+  }
+
+  access.permit(tx.role, :govern)
+  state.drainage().check_on_grid(new.cells)
+  id = tx.new_id()
+  area = ProtectedArea {
+    cells: Frozen.of(records.distinct(new.cells)),
+    reason: access.hide_reason(new.reason),
+  }
+
+  state.protected_areas.insert(id, area)
+  Recorded { id }
 }
 
 fn lift(caller: SignedIn<Text>, request: Request, id: Str) -> Response {
@@ -43,9 +60,9 @@ fn lift(caller: SignedIn<Text>, request: Request, id: Str) -> Response {
 }
 
 // A list leaves out `cells`.
-data AreaView is Json { id: Text, reason: Text?, cell_count: Int, cells: List<Cell>? = none }
+pub data AreaView is Json { id: Text, reason: Text?, cell_count: Int, cells: List<Cell>? = none }
 
-fn view(caller: SignedIn<Text>, id: Str, area: ProtectedArea) -> AreaView {
+pub fn view(caller: SignedIn<Text>, id: Str, area: ProtectedArea) -> AreaView {
   AreaView { id, reason: access.reason_shown_to(caller, area.reason), cell_count: area.cells.size }
 }
 
@@ -64,8 +81,10 @@ fn list(caller: SignedIn<Text>, request: Request, wanted: Wanted) -> Areas {
 }
 
 fn show(caller: SignedIn<Text>, request: Request, id: Str) -> AreaView {
-  database.read(request, state => {
-    area = error.found(state.protected_areas.get(id))
-    AreaView { ..view(caller, id, area), cells: area.cells.value }
-  })
+  database.read(request, state => full_view(state, caller, id))
+}
+
+pub fn full_view(state: State, caller: SignedIn<Text>, id: Str) -> AreaView {
+  area = error.found(state.protected_areas.get(id))
+  AreaView { ..view(caller, id, area), cells: area.cells.value }
 }

@@ -92,8 +92,14 @@ pub spec fn State.protects(self, cell: Cell) -> Bool {
 fn State.protected_cells(self) -> Set<Cell> {
   claim every cell: Cell { result.has(cell) == @protects(cell) }
 
+  union_of(@protected_areas.all().values().map(area => area.cells))
+}
+
+fn union_of(areas: [Frozen<List<Cell>>]) -> Set<Cell> {
+  claim every cell: Cell { result.has(cell) == areas.any(area => area.has(cell)) }
+
   var cells = Set<Cell>()
-  for area in @protected_areas.all().values() { cells.extend(area.cells.value) }
+  for area in areas { cells.extend(area.value) }
   cells
 }
 
