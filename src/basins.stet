@@ -45,7 +45,31 @@ fn list(_: SignedIn<Text>, request: Request, as_of: AsOf) -> Basins {
   database.read(request, state => report(state.forest(), year))
 }
 
+// Whether this shows what's open in the basin in `year`, and the most that is from then on.
+spec fn BasinView.is_true_of(self, forest: Forest, basin: Basin, year: Year) -> Bool {
+  (@stream, @cells) == (basin.stream.name, basin.cells)
+    and @open_cells.units == forest.open_in_basin(basin, none, [], year)
+    and @peak_year >= year
+    and @peak_cells.units == forest.open_in_basin(basin, none, [], @peak_year)
+    and (every later: Year {
+      if later >= year {
+        forest.open_in_basin(basin, none, [], later) <= @peak_cells.units
+      }
+    })
+    and @cap_percent == forest.caps.get(basin.stream.name)
+    and if @cap_percent is some(percent) {
+      @room_cells is some(room) and room.units + @peak_cells.units == basin.cells * percent.units
+    } else {
+      @room_cells is none
+    }
+}
+
 pub fn report(forest: Forest, year: Year) -> Basins {
+  claim result.year == year and result.basins.size == forest.drainage.basins.size
+  claim every at, basin in forest.drainage.basins {
+    result.basins[at].is_true_of(forest, basin, year)
+  }
+
   (land, basins) = (forest.land([]), forest.drainage.basins[..])
   (open, peaks) = (land.open_areas(basins, none, year), land.peaks(basins, none, year))
   views = List.filled_by(
@@ -56,6 +80,11 @@ pub fn report(forest: Forest, year: Year) -> Basins {
 }
 
 fn view(basin: Basin, cap: Cap?, open: Int, peak: Peak) -> BasinView {
+  // A basin looks to be over its cap just when it is.
+  claim if cap is some(capped) {
+    (result.open_percent > capped.percent) == (open > basin.cells * capped.percent.units)
+  }
+
   BasinView {
     stream: basin.stream.name,
     flows_into: basin.stream.flows_into,
