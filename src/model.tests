@@ -8,27 +8,45 @@ import ./regrowth { Curve, Hundredths, Kind, Mark, Percent, Tables }
 import ./state { State }
 import ./access
 
-// The world is small, so that things overlap: four streams, a grid of 2 by 4, and ten years.
+// The world is small, so that things overlap: six streams, a grid of 3 by 4, and ten years.
+const stream_count = 6
+const place_count = 12
 const this_year = 2030
 const last_year = 2039
 
 // By this year every table has reached its last entry.
 const settled_year = 2046
 
-type StreamNumber = Int where 0 <= it <= 3
-type Place = Int where 0 <= it <= 7
+type StreamNumber = Int where 0 <= it < stream_count
+type Place = Int where 0 <= it < place_count
 type Offset = Int where 0 <= it <= 9
-type Tenths = Int where 0 <= it <= 10
 type Few<T> = List<T> where it.size <= 3
 
+// A share of a cell or a basin is counted in 10,000ths. Round ones often meet a cap exactly, and a
+// hair from round just misses it.
+const whole = 10_000
+
+type Tenths = Int where 0 <= it <= 10
+type Parts = Int where 0 <= it <= whole
+type Share = round(Tenths) | just_under(Tenths) | just_over(Tenths) | exactly(Parts)
+
+fn Share.parts(self) -> Int {
+  match self {
+    :round(tenths) => tenths * 1000
+    :just_under(tenths) => max(tenths * 1000 - 1, 0)
+    :just_over(tenths) => min(tenths * 1000 + 1, whole)
+    :exactly(parts) => parts
+  }
+}
+
 // Stream n flows into `below[n]` if that's a lower number, and otherwise into the sea. Each stream
-// has the cell at its own number, and `others` has the remaining four.
-data Layout { below: [StreamNumber; 4], others: [StreamNumber?; 4] }
+// has the cell at its own number, and `others` has the rest.
+data Layout { below: [StreamNumber; 6], others: [StreamNumber?; 6] }
 
 type Step =
   | remap(Layout)
-  | regrow(Kind, [Tenths; 4])
-  | cap(StreamNumber, Tenths)
+  | regrow(Kind, [Share; 4])
+  | cap(StreamNumber, Share?)
   | protect(Place)
   | observe(Kind, Offset, Place, Few<Place>)
   | withdraw(Place)
@@ -39,14 +57,15 @@ data Event { id: Text, kind: Kind, year: Int, places: List<Int>, is_approved: Bo
 
 data Model {
   layout: Layout,
-  percents: List<List<Int>> = [[100, 70, 30, 0], [100], [100, 100, 50, 20, 0]],  // by kind
-  caps: List<Int>,  // in percent, by stream
+  // by kind
+  curves: List<List<Int>> = [[whole, 7000, 3000, 0], [whole], [whole, whole, 5000, 2000, 0]],
+  caps: List<Int?>,  // by stream
   protected: List<Int> = [],
   events: List<Event> = [],
 }
 
 fn Model.feeds(self, place: Int) -> Int? {
-  if place < 4 { place } else { Int(try @layout.others[place - 4]) }
+  if place < stream_count { place } else { Int(try @layout.others[place - stream_count]) }
 }
 
 fn Model.drains_into(self, place: Int, basin: Int) -> Bool {
@@ -55,20 +74,20 @@ fn Model.drains_into(self, place: Int, basin: Int) -> Bool {
   stream == basin
 }
 
-// Returns the room that's left in a basin, in percent of a cell.
-fn Model.room(self, events: [Event], basin: Int, year: Int) -> Int {
+// Returns the room that's left in a basin, in parts of a cell.
+fn Model.room(self, events: [Event], basin: Int, cap: Int, year: Int) -> Int {
   var room = 0
-  for place in 0..8 {
+  for place in 0..place_count {
     if not @drains_into(place, basin) { continue }
     var open = 0
     for event in events {
-      percents = @percents[Int(event.kind)]
+      curve = @curves[Int(event.kind)]
       if event.places.has(place) and event.year <= year {
-        open += percents.get(year - event.year) else percents[percents.size - 1]
+        open += curve.get(year - event.year) else curve[curve.size - 1]
       }
     }
 
-    room += @caps[basin] - min(open, 100)
+    room += cap - min(open, whole)
   }
 
   room
@@ -77,14 +96,13 @@ fn Model.room(self, events: [Event], basin: Int, year: Int) -> Int {
 // Returns each capped basin downstream of the work, with its least room and the year of that.
 fn Model.rooms(self, events: [Event], work: Event) -> List<(Text, Int, Int)> {
   var rooms = List<(Text, Int, Int)>()
-  for basin in 0..4 {
-    if @caps[basin] == no_cap or not work.places.any(place => @drains_into(place, basin)) {
-      continue
-    }
+  for basin in 0..stream_count {
+    cap = @caps[basin] else continue
+    if not work.places.any(place => @drains_into(place, basin)) { continue }
 
     by_year = List.filled_by(
       settled_year - work.year,
-      age => (@room(events, basin, work.year + age), work.year + age),
+      age => (@room(events, basin, cap, work.year + age), work.year + age),
     )
     (room, year) = by_year.min() else panic("there are years to look at")
     rooms.push(("{basin}", room, year))
@@ -92,8 +110,6 @@ fn Model.rooms(self, events: [Event], work: Event) -> List<(Text, Int, Int)> {
 
   rooms
 }
-
-const no_cap = 100
 
 fn Model.verdict(self, work: Event) -> Verdict {
   closed = work.places.filter(place => @protected.has(place))
@@ -120,7 +136,7 @@ fn signed() -> Signature { Signature { by: "ann", at: Moment.epoch() } }
 
 // Gives the real state the model's map, tables and caps.
 fn Model.supply(self, edit state: State) {
-  streams = [2, 0, 3, 1].map<Stream>(number => {
+  streams = [2, 5, 0, 3, 1, 4].map<Stream>(number => {
     below = @layout.below[number]
     Stream {
       code: number,
@@ -129,22 +145,22 @@ fn Model.supply(self, edit state: State) {
     }
   })
 
-  grid = List.filled_by(2, row => List.filled_by(4, column => @feeds(row * 4 + column)))
+  grid = List.filled_by(3, row => List.filled_by(4, column => @feeds(row * 4 + column)))
   state.set_drainage(Drainage.of(StreamGrid { streams, grid }))
 
-  curves = @percents.map<Curve>(percents => percents.map<Percent>(percent => as_percent(percent)))
+  curves = @curves.map<Curve>(curve => curve.map<Percent>(parts => as_percent(parts)))
   state.set_regrowth_tables(Tables { harvest: curves[0], road: curves[1], fire: curves[2] })
   for basin, cap in @caps {
-    if cap == no_cap {
-      state.caps.remove("{basin}")
+    if cap is some(parts) {
+      state.caps.put("{basin}", as_percent(parts))
     } else {
-      state.caps.put("{basin}", as_percent(cap))
+      state.caps.remove("{basin}")
     }
   }
 }
 
-fn as_percent(percent: Int) -> Percent {
-  Percent.of(Hundredths.units(percent * 100)) else panic("it's from 0 to 100")
+fn as_percent(parts: Int) -> Percent {
+  Percent.of(Hundredths.units(parts)) else panic("it's from 0 to 100")
 }
 
 fn Model.propose(edit self, edit state: State, work: Event) {
@@ -156,17 +172,16 @@ fn Model.propose(edit self, edit state: State, work: Event) {
   rooms = answer.rooms.map<(Text, Int, Int)>(
     room => (room.cap.basin.stream.name, room.parts, room.tightest_year)
   )
-  expect rooms.sorted()
-    == @rooms(@events + [work], work).map(((name, room, year)) => (name, room * 100, year))
+  expect rooms.sorted() == @rooms(@events + [work], work)
   if answer.verdict is :fits { @events.push(work) }
 }
 
 fn Model.take_step(edit self, edit state: State, id: Str, step: Step) {
   match step {
     :remap(layout) => @layout = layout
-    :regrow(kind, tenths) =>
-      @percents[Int(kind)] = tenths.sorted().reversed().map(each => each * 10)
-    :cap(stream, tenths) => @caps[stream] = tenths * 10
+    :regrow(kind, shares) =>
+      @curves[Int(kind)] = shares.map(share => share.parts()).sorted().reversed()
+    :cap(stream, share) => @caps[stream] = share.map(each => each.parts())
     :protect(place) => {
       @protected.push(place)
       area = ProtectedArea {
@@ -216,10 +231,11 @@ fn places_of(place: Place, more: [Place]) -> List<Int> { more.map(each => Int(ea
 // Each step is followed by a harvest, since those are what's being compared.
 test "verdicts, rooms and holds agree with the model" (
   layout: Layout,
-  caps: [Tenths; 4],
+  caps: [Tenths; 6],
   steps: List<(Step, Offset, Place)>,
 ) {
-  var model = Model { layout, caps: caps.map(tenths => 20 + tenths * 8) }, state = State.empty()
+  first_caps = caps.map<Int?>(tenths => if tenths < 10 { 2000 + tenths * 800 } else { none })
+  var model = Model { layout, caps: first_caps }, state = State.empty()
   model.supply(edit state)
   for number, (step, ahead, place) in steps {
     model.take_step(edit state, "{number}", step)
