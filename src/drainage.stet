@@ -137,7 +137,6 @@ pub fn Drainage.of(supplied: StreamGrid) -> Drainage {
     fail error.bad_request("no cell drains into the stream with code {dry.stream.code}")
   }
 
-  proof names_are_distinct(streams, basins)
   proof pigeonhole(basins, basin => basin.stream, streams)
   proof spans_follow_the_flow(ordered, basins)
   Drainage { basins, rows: grid.size, columns, stream_of }
@@ -261,13 +260,6 @@ fn positions_of_codes(basins: [Basin], grid: [List<Int?>], columns: Size) -> Lis
       if position is some(stream) { stream < basins.size }
     }
 
-    invariant every done in 0..row {
-      every column, code in grid[done] {
-        done * columns + column < stream_of.size
-          and stands_for(basins, stream_of[done * columns + column], code)
-      }
-    }
-
     stream_of.append(codes.map<u16?>(entry => {
       code = try entry
       position_of.get(code) else fail error.bad_request("no stream has the code {code}")
@@ -294,7 +286,6 @@ fn add_land(edit basins: List<Basin>, stream_of: [u16?]) {
     invariant running.size == at + 1
     invariant every end in 0..=at { running[end] == cells_feeding(stream_of, 0, end) }
 
-    proof cells_add_up(stream_of, 0, at, at + 1)
     running.push(running[at] + cells)
   }
 
@@ -304,8 +295,6 @@ fn add_land(edit basins: List<Basin>, stream_of: [u16?]) {
         == cells_feeding(stream_of, 0, basin.first)
           + cells_feeding(stream_of, basin.first, basin.end)
     }
-  } by {
-    cells_add_up(stream_of, 0, basin.first, basin.end)
   }
 
   for edit basin in basins { basin.cells = running[basin.end] - running[basin.first] }
@@ -321,11 +310,7 @@ pub fn cells_by_stream(stream_of: [u16?], streams: Size) -> List<Size> {
   claim every stream, cells in result { cells == cells_feeding(stream_of, stream, stream + 1) }
 
   var counts = List<Size>.filled(streams, 0)
-  for at, position in stream_of {
-    invariant every stream, cells in counts {
-      cells == cells_feeding(stream_of[..at], stream, stream + 1)
-    }
-
+  for position in stream_of {
     if position is some(stream) { counts[stream] += 1 }
   }
 

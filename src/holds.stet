@@ -87,13 +87,7 @@ fn last_years_over(forest: Forest, caps: [Cap], from: Year, last: Year) -> List<
   (land, basins) = (forest.land([]), caps.map(cap => cap.basin))
   var last_over = List<Year?>.filled(caps.size, none)
   for year in from..last + 1 {
-    invariant last_over.size == caps.size
-    invariant every at, cap in caps { is_last_over(forest, cap.basin, last_over[at], from, year) }
-
     areas = land.open_areas(basins, none, year)
-    prove every at, cap in caps {
-      (areas[at] > cap.basin.cells * cap.percent.units) == is_over_cap(forest, cap.basin, year)
-    }
 
     last_over = List<Year?>.filled_by(caps.size, at => if areas[at] > caps[at].allowance() {
       year
@@ -112,8 +106,6 @@ fn latest_by_stream(streams: Size, caps: [Cap], years: [Year?]) -> List<Year?> {
 
   var latest = List<Year?>.filled(streams, none)
   for at, cap in caps {
-    invariant every stream, until in latest { is_latest(until, stream, caps, years, at) }
-
     year = years[at] else continue
     for edit until in latest[cap.basin.first..cap.basin.end] { until = max(until else year, year) }
   }

@@ -80,7 +80,6 @@ pub fn a_reason_changes_no_reply(
     state.protected_areas.entries().map(((_, each)) => each.cells),
   )
   prove identical(forest_before.protected, forest_after.protected)
-  prove identical(forest_before.caps, forest_after.caps)
   prove identical(forest_before, forest_after)
   prove if asked is :map | :regrowth { identical(before, after) }
   prove if asked is :area(_) | :listed_area(_) { identical(before, after) }

@@ -41,25 +41,12 @@ spec fn is_built_from(ordered: [Placed], basins: [Basin]) -> Bool {
     and every at, basin in basins { basin.stream == ordered[at].stream and basin.first == at }
 }
 
-proof fn names_are_distinct(streams: [Stream], basins: [Basin]) {
-  require streams.all_distinct(stream => stream.name),
-    basins.all_distinct(basin => basin.stream.code)
-  require every basin in basins { streams.has(basin.stream) }
-  claim basins.all_distinct(basin => basin.stream.name)
-}
-
-proof fn link_is_by_name(ordered: [Placed], basins: [Basin], at: Int) {
-  require is_built_from(ordered, basins), 0 <= at < basins.size
-  claim (next_below(basins, at) else sea) == ordered[at].below
-}
-
 proof fn span_follows_the_flow(ordered: [Placed], basins: [Basin], from: Int, to: Int) {
   require is_built_from(ordered, basins), 0 <= from < basins.size, 0 <= to < basins.size
   decreases from
   claim (to <= from < basins[to].end) == flows_to(basins, from, to)
   claim if flows_to(basins, from, to) { basins[from].end <= basins[to].end }
 
-  link_is_by_name(ordered, basins, from)
   below = ordered[from].below
   if below != sea { span_follows_the_flow(ordered, basins, below, to) }
 }
@@ -68,19 +55,9 @@ proof fn spans_follow_the_flow(ordered: [Placed], basins: [Basin]) {
   require is_built_from(ordered, basins)
   claim are_linked(basins) and span_all_upstream(basins)
 
-  prove every at in 0..basins.size { (next_below(basins, at) else sea) == ordered[at].below } by {
-    link_is_by_name(ordered, basins, at)
-  }
-
   prove every at, basin in basins {
     every from in 0..basins.size { (at <= from < basin.end) == flows_to(basins, from, at) }
   } by {
     span_follows_the_flow(ordered, basins, from, at)
   }
-}
-
-proof fn cells_add_up(stream_of: [u16?], first: Int, middle: Int, end: Int) {
-  require first <= middle <= end
-  claim cells_feeding(stream_of, first, end)
-    == cells_feeding(stream_of, first, middle) + cells_feeding(stream_of, middle, end)
 }

@@ -20,24 +20,7 @@ proof fn Forest.streams_add_up(
     patches => projection.open_in_stream(outlook.tables, patches, outlook.proposal, outlook.year)
   ) == survey.open_in_streams(@drainage, @footprints, cells, first, end, outlook)
 
-  if first < end {
-    @streams_add_up(streams, cells, first, end - 1, outlook)
-    @runs_join(cells, first, end - 1, end, outlook)
-  }
-}
-
-proof fn Forest.runs_join(
-  self,
-  cells: [Cell],
-  first: Int,
-  middle: Int,
-  end: Int,
-  outlook: Outlook,
-) {
-  require first <= middle <= end
-  claim survey.open_in_streams(@drainage, @footprints, cells, first, end, outlook)
-    == survey.open_in_streams(@drainage, @footprints, cells, first, middle, outlook)
-      + survey.open_in_streams(@drainage, @footprints, cells, middle, end, outlook)
+  if first < end { @streams_add_up(streams, cells, first, end - 1, outlook) }
 }
 
 proof fn Forest.land_fits_as_cells_do(self, land: Land, below: [Cap], work: Mark, cells: [Cell]) {

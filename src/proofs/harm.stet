@@ -17,35 +17,6 @@ spec fn adds_only(before: Forest, after: Forest, added: Footprint) -> Bool {
     and is_permutation(after.footprints, before.footprints + [added])
 }
 
-// Once it's saved, work counts just as it did when it was proposed.
-proof fn counts_as_proposed(
-  before: Forest,
-  after: Forest,
-  added: Footprint,
-  index: Int,
-  year: Year,
-) {
-  require adds_only(before, after, added)
-  claim survey.open_at(after.drainage, after.footprints, [], index, Outlook {
-    tables: after.tables,
-    proposal: none,
-    year,
-  })
-    == survey.open_at(before.drainage, before.footprints, added.cells.value, index, Outlook {
-      tables: before.tables,
-      proposal: added.mark,
-      year,
-    })
-
-  permutation_sum(after.footprints, before.footprints + [added], each => {
-    if survey.covers(before.drainage, each.cells.value, index) {
-      before.tables.open_parts(each.mark, year)
-    } else {
-      0
-    }
-  })
-}
-
 proof fn upstream_is_the_basin(forest: Forest, stream: Int, year: Year) {
   require forest.drainage.is_sound(), 0 <= stream < forest.drainage.basins.size
   claim open_upstream(forest, stream, year)
@@ -75,8 +46,6 @@ proof fn basin_counts_as_proposed(
         proposal: added.mark,
         year,
       })
-  } by {
-    counts_as_proposed(before, after, added, index, year)
   }
 }
 
