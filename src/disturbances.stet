@@ -118,6 +118,7 @@ fn standing(disturbance: Disturbance, holds: Holds) -> (Status, Hold?) {
 }
 
 fn entry(id: Str, disturbance: Disturbance, holds: Holds) -> Entry {
+  // Work that counts has to be in the forest, or `Holds` might not have looked as far as its year.
   claim result.id == id
   claim if disturbance.withdrawn is not none
       or holds.forest.footprints.has(disturbance.footprint()) {

@@ -137,6 +137,7 @@ pub fn Drainage.of(supplied: StreamGrid) -> Drainage {
     fail error.bad_request("no cell drains into the stream with code {dry.stream.code}")
   }
 
+  // There are as many basins as streams and no two are alike, so no stream is left out.
   proof pigeonhole(basins, basin => basin.stream, streams)
   proof spans_follow_the_flow(ordered, basins)
   Drainage { basins, rows: grid.size, columns, stream_of }
@@ -183,6 +184,7 @@ fn outlets_first(streams: [Stream]) -> List<Placed> {
       streams.has(next.stream) and can_follow(ordered, ordered.size, next)
     }
 
+    // The stack is in order of what its streams flow into, so a basin is finished before the next.
     invariant every later in 0..waiting.size {
       every earlier in 0..later { waiting[earlier].below <= waiting[later].below }
     }
@@ -199,6 +201,7 @@ fn outlets_first(streams: [Stream]) -> List<Placed> {
   ordered
 }
 
+// Gives each stream the run of streams that's upstream of it. `add_land` counts their cells.
 fn basins_without_land(ordered: [Placed]) -> List<Basin> {
   proved require is_outlets_first(ordered)
   claim result.size == ordered.size
@@ -256,9 +259,6 @@ fn positions_of_codes(basins: [Basin], grid: [List<Int?>], columns: Size) -> Lis
   var stream_of = List<u16?>()
   for row, codes in grid {
     invariant stream_of.size == row * columns
-    invariant every position in stream_of {
-      if position is some(stream) { stream < basins.size }
-    }
 
     stream_of.append(codes.map<u16?>(entry => {
       code = try entry

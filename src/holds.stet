@@ -88,7 +88,6 @@ fn last_years_over(forest: Forest, caps: [Cap], from: Year, last: Year) -> List<
   var last_over = List<Year?>.filled(caps.size, none)
   for year in from..last + 1 {
     areas = land.open_areas(basins, none, year)
-
     last_over = List<Year?>.filled_by(caps.size, at => if areas[at] > caps[at].allowance() {
       year
     } else {

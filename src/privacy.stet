@@ -75,17 +75,14 @@ pub fn a_reason_changes_no_reply(
   spec entries = state.protected_areas.entries()
   state.protected_areas.put(id, ProtectedArea { ..area, reason: other_reason })
   (after, forest_after) = (outcome_of(state, caller, asked), state.forest())
+
+  // The forest has only the areas' cells, and most replies are made from that.
   prove identical(
     entries.map(((_, each)) => each.cells),
     state.protected_areas.entries().map(((_, each)) => each.cells),
   )
   prove identical(forest_before.protected, forest_after.protected)
   prove identical(forest_before, forest_after)
-  prove if asked is :map | :regrowth { identical(before, after) }
-  prove if asked is :area(_) | :listed_area(_) { identical(before, after) }
-  prove if asked is :basins(_) { identical(before, after) }
-  prove if asked is :check(_, _) { identical(before, after) }
-  prove if asked is :disturbance(_, _) { identical(before, after) }
-  prove if asked is :disturbances(_, _, _) { identical(before, after) }
+  prove identical(before, after) by { cases asked }
   proof_only(identical(before, after))
 }

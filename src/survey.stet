@@ -83,7 +83,7 @@ pub fn patches(drainage: Drainage, footprints: [Footprint], proposed: [Cell]) ->
 
   var grouping = Grouping.by_stream(drainage)
   for at, footprint in footprints {
-    invariant grouping.is_consistent(drainage)
+    // Each cell is in a group whose history is just the records so far that cover that cell.
     invariant every index, entry in grouping.group_of {
       if entry is some(group) {
         grouping.histories[group].marks == marks_on(drainage, footprints[..at], index)

@@ -23,7 +23,8 @@ spec fn is_outlets_first(ordered: [Placed]) -> Bool {
   every at, placed in ordered { can_follow(ordered, at, placed) }
 }
 
-// Whether these ends take in each stream's tributaries, and nothing else.
+// Whether each stream's run has only what's upstream of it, and has the runs of those of its
+// tributaries that are at `from` or later.
 spec fn are_ends(ordered: [Placed], ends: [Size], from: Int) -> Bool {
   ends.size == ordered.size
     and (every at, end in ends {

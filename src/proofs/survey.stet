@@ -1,6 +1,7 @@
 // Why the groups in survey.stet stand for just the cells and the records that they're made from.
 part of survey
 
+// What has happened to a group's cells. `marks` goes from last to first.
 spec data History { marks: List<Mark>, is_proposed: Bool }
 
 spec fn History.after(self, cause: Cause) -> History {
@@ -26,6 +27,7 @@ spec fn members(group_of: [u32?], group: Int) -> Int {
   group_of.count(entry => entry is some(each) and each == group)
 }
 
+// Each cell that feeds a stream is in one group of that stream, and each group's count is right.
 spec fn Grouping.is_consistent(self, drainage: Drainage) -> Bool {
   @has_true_histories()
     and @group_of.size == drainage.stream_of.size
