@@ -7,7 +7,7 @@ import ./drainage { Cell, Drainage }
 import ./forest { Answer, Forest }
 import ./records { Disturbance, ProtectedArea, Signature }
 import ./regrowth { Mark, Percent, Year }
-import ./roles { rank_may }
+import ./roles { Role, rank_may }
 import ./survey { Footprint }
 
 // The key of the one row in a table that holds a single large value. As a plain field of State,
@@ -204,6 +204,16 @@ pub fn State.withdraw(edit self, id: Str, signature: Signature) {
 
 // Whether this edit only withdraws a disturbance, and someone of this rank may do that.
 fn may_withdraw(rank: Int, now: Moment, was: Disturbance, edited: Disturbance) -> Bool {
+  // Only an ecologist frees the room of ground that may really be open.
+  claim if result {
+    rank
+      == if was.mark.year <= records.year_of(now) {
+        Role.ecologist.rank
+      } else {
+        Role.forester.rank
+      }
+  }
+
   Disturbance { ..edited, withdrawn: none } == was and rank_may(rank, was.action_to_withdraw(now))
 }
 

@@ -1,7 +1,6 @@
 // These tests break each rule in `State.rules` on purpose. The routes never do, so nothing else
 // would notice if a rule were weakened.
 import ./access
-import ./roles { Role }
 
 // Returns the roles that the rules let make this edit.
 fn allowed_roles(before: State, make_edit: fn(edit State)) -> List<Role> {
