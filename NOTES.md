@@ -26,6 +26,8 @@ protects the stream was chosen.
 6. A contractor is never shown why an area is protected.
 7. Only the council changes caps and protected areas, and only ecologists change the grid and the
    regrowth tables.
+8. Work is only shown as `approved` while it's clear of the protected areas, still on the map, and
+   within every cap downstream in its year and every later one.
 
 ## Other rules that a user would notice
 - All cells have the same area, and a basin is only the land that's on the grid.

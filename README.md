@@ -77,32 +77,57 @@ The lists of areas and disturbances leave out cells, and come in pages: pass a r
 ## Sizes
 The grid may have a million cells and 10,000 streams, a table 300 years, and a request 32 MiB. On
 that grid with 20,000 past harvests, a proposal took under 0.1 s. When every cell had a history of
-its own and plans ran a century ahead, it took under 3 s, during which other writes wait.
+its own and plans ran a century ahead, it took about 3 s, during which other writes wait.
 
 ## What's proved, and what's only tested
-The calculation has two halves. The first reads the map, to find which streams make up each basin
-and what has happened to each of their cells. **That half is only tested,** against a cell-by-cell
-model on small generated maps. Given what it finds, these are proved:
+These are proved, cell by cell from the stored map, tables and records:
 
-- Work is approved exactly when it avoids the protected cells, and every capped basin downstream
-  stays within its cap in that year and every later one. Work that's refused isn't saved.
+- A map that's accepted has just the streams and the cells that were sent. Each basin is just the
+  cells whose streams lead to its own by `flows_into`. No route can store a map of any other kind,
+  or leave a cap on a stream that isn't on the map.
+- A forester's proposal, for a year that may be planned and cells that feed a stream, is approved
+  exactly when it avoids the protected cells, and every capped basin downstream stays within its cap
+  in that year and every later one. It's then saved as it was sent, and otherwise nothing is saved.
+  A check gives the same answer.
+- No route can approve work that wasn't allowed just before that change.
+- No proposal takes any stream over its cap in any year, or further over it.
 - A cell never counts as more than fully cleared, or as less than any one of its disturbances.
-- The room in an answer is the least that's left in any year from the work's on.
+- The room in an answer is the least that's left in any year from the work's on. The areas, the
+  peak and the room in `GET /basins` are right too.
 - The first year in an answer fits, and none does between the year asked for and that one. If
   there's no first year for work that's over a cap, none fits up to the planning limit.
+- Each status and hold that's shown is right. Work is `approved` exactly when it was approved, isn't
+  withdrawn or past, avoids the protected cells, still feeds streams, and no cap downstream is broken
+  in its year or a later one.
+- A fire is recorded exactly when staff send it, its year has begun and its cells are on the grid,
+  whatever the caps and the protected areas say.
+- For anyone but staff, changing an area's reason changes no check, basin, disturbance, map, table
+  or area that they ask for, and no refusal of those. One function can read a stored reason, and it
+  only does so for staff.
 
-These are proved too:
+These are proved of every route, and also checked on every change:
 
-- Approved work has no cell in an area that was protected when it was approved.
 - Only the council changes caps and protected areas, and only ecologists the grid and the tables.
-  A disturbance is never deleted or rewritten. These are also checked on every change.
-- One function can read a stored reason, and it only does so for staff.
+  A new map keeps every capped stream.
+- A disturbance is never deleted or rewritten. Work isn't approved for a past year, and nothing is
+  observed in a future one. Once a disturbance's year has begun, only an ecologist withdraws it.
 
-The proofs trust the library's store and sign-in. These are only tested:
+### Where the proofs stop
+They trust the library's store and sign-in, and say nothing of a request that panics or reaches a
+limit, or of how long a reply takes. That the stored map is sound is proved from an empty server on.
+It isn't checked of data that an earlier version saved, or that was put there in another way.
 
-- That the routes pass on what was asked, and put those answers in their replies.
-- That a fire is recorded whatever the caps say, and that approved work is put on hold.
-- That no reply to a contractor depends on a reason, and that each route refuses the wrong roles.
+These are only tested:
+
+- That each handler passes on the request, the caller and the time, and sends the reply as JSON with
+  the right HTTP status. That includes all of what the routes for caps, tables, past work,
+  withdrawals and lifting an area save, beyond the rules above.
+- That the year changes at midnight UTC.
+- That every map that makes sense is accepted, and reads back.
+- That the lists leave nothing out, and that the order and the pages of the list of areas don't
+  depend on a reason. Each row of that list is proved not to.
+- That each route refuses the wrong roles, in words that don't depend on a reason.
 - That approvals outlast crashes, and that proposals at the same moment can't share the same room.
 
-That a new map keeps every capped stream is checked on every change.
+The claims could misread the rules, so verdicts, rooms and holds are also compared with a separate
+model, on small generated maps.

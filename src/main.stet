@@ -1,12 +1,14 @@
 // A service that limits how much of each watershed may be open ground at once. NOTES.md lists the
 // rules that must always hold, and this is what enforces each:
-// 1. Work fits every cap: `State.approve_if_it_fits`, by `caps.fits`.
-// 2. A cell is at most fully cleared: `projection.open_parts_per_cell`.
+// 1. Work fits every cap: `State.rules` holds every route to `Forest.allows`, on a map that
+//    `Drainage.is_sound` describes. harm.stet says the same from a stream's side.
+// 2. A cell is at most fully cleared: `projection.open_parts_per_cell`, and `survey.patches`.
 // 3. The room and the first year are right: `Forest.judge`.
-// 4. No work in a protected area: `State.approve_if_it_fits`.
-// 5. A fire is always recorded: `disturbances.record`, which projects nothing.
-// 6. Contractors aren't shown reasons: `access.reason_shown_to`, and the claim below.
+// 4. No work in a protected area: `State.rules`, by `Forest.allows`.
+// 5. A fire is always recorded: `disturbances.save_fire`.
+// 6. Contractors aren't shown reasons: `access.reason_shown_to`, the claim below, and privacy.stet.
 // 7. Who changes what: `roles.may`, which the routes and `State.rules` both ask.
+// 8. Crews can act on `approved`: `Holds.on`, and `Entry.is_true_of` in disturbances.stet.
 
 import cores
 import settings
