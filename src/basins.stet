@@ -70,7 +70,7 @@ pub fn report(forest: Forest, year: Year) -> Basins {
     result.basins[at].is_true_of(forest, basin, year)
   }
 
-  (land, basins) = (forest.land([]), forest.drainage.basins[..])
+  (land, basins) = (forest.land([], year), forest.drainage.basins[..])
   (open, peaks) = (land.open_areas(basins, none, year), land.peaks(basins, none, year))
   views = List.filled_by(
     basins.size,

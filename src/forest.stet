@@ -78,9 +78,16 @@ pub spec fn Forest.is_mapped_by(self, land: Land, cells: [Cell]) -> Bool {
   }
 }
 
-// Returns the land with every disturbance on it, and with these cells marked as proposed.
-pub fn Forest.land(self, proposed: [Cell]) -> Land {
+// Returns the land for a projection that begins in `from`, with these cells marked as proposed.
+pub fn Forest.land(self, proposed: [Cell], from: Year) -> Land {
   claim @is_mapped_by(result, proposed)
+
+  // The records only ever grow, so no time or memory may go to surveying those that have regrown.
+  claim before survey.patches(_, surveyed, _) {
+    every each in surveyed {
+      any year: Year { year >= from and @tables.open_parts(each.mark, year) > 0 }
+    }
+  }
 
   streams = survey.patches(@drainage, @footprints, proposed)
   prove every basin in @drainage.basins {
@@ -181,7 +188,7 @@ pub fn Forest.judge(self, work: Mark, cells: [Cell], last_year: Year) -> Answer 
   // A forester is never told both that the work fits and that it overdraws a basin.
   claim if result.verdict is :fits { result.rooms.all(room => room.parts >= 0) }
 
-  (land, below) = (@land(cells), @caps_below(cells))
+  (land, below) = (@land(cells, work.year), @caps_below(cells))
   rooms = caps.rooms(land, below, work)
   prove every year: Year {
     caps.fits(land, below, Mark { ..work, year }) == @fits_caps(Mark { ..work, year }, cells)

@@ -84,7 +84,7 @@ fn last_years_over(forest: Forest, caps: [Cap], from: Year, last: Year) -> List<
   claim result.size == caps.size
   claim every at, cap in caps { is_last_over(forest, cap.basin, result[at], from, last + 1) }
 
-  (land, basins) = (forest.land([]), caps.map(cap => cap.basin))
+  (land, basins) = (forest.land([], from), caps.map(cap => cap.basin))
   var last_over = List<Year?>.filled(caps.size, none)
   for year in from..last + 1 {
     areas = land.open_areas(basins, none, year)

@@ -24,15 +24,20 @@ import ./accounts
 import ./basins
 import ./disturbances
 import ./ecology
+import ./forest
 import ./harm
 import ./privacy
 import ./proposals
 import ./protection
 import ./roles { Role }
 import ./state { database }
+import ./survey
 
 // No other code can look inside a stored reason.
 claim never uses private_rows.read_as except [access.reason_shown_to]
+
+// Every projection goes through the one function that has to leave out what has regrown.
+claim never uses survey.patches except [forest.Forest.land]
 
 fn add_routes(edit router: http.Router<Text>) {
   accounts.add_routes(edit router)
