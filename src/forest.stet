@@ -65,12 +65,12 @@ pub spec fn Forest.is_true_room(self, work: Mark, cells: [Cell], room: Room) -> 
     }
 }
 
-// Whether this land has the open area of each basin right, in every year and for any proposal.
-pub spec fn Forest.is_mapped_by(self, land: Land, cells: [Cell]) -> Bool {
+// Whether this land has the open area of each basin right, from that year on, for any proposal.
+pub spec fn Forest.is_mapped_by(self, land: Land, cells: [Cell], from: Year) -> Bool {
   land.streams.size == @drainage.basins.size and every basin in @drainage.basins {
     every proposal: Mark? {
       every year: Year {
-        if basin.first <= basin.end <= land.streams.size {
+        if year >= from and basin.first <= basin.end <= land.streams.size {
           land.open_in_basin(basin, proposal, year) == @open_in_basin(basin, proposal, cells, year)
         }
       }
@@ -80,7 +80,7 @@ pub spec fn Forest.is_mapped_by(self, land: Land, cells: [Cell]) -> Bool {
 
 // Returns the land for a projection that begins in `from`, with these cells marked as proposed.
 pub fn Forest.land(self, proposed: [Cell], from: Year) -> Land {
-  claim @is_mapped_by(result, proposed)
+  claim @is_mapped_by(result, proposed, from)
 
   // The records only ever grow, so no time or memory may go to surveying those that have regrown.
   claim before survey.patches(_, surveyed, _) {
@@ -89,11 +89,12 @@ pub fn Forest.land(self, proposed: [Cell], from: Year) -> Land {
     }
   }
 
-  streams = survey.patches(@drainage, @footprints, proposed)
+  counting = @footprints.filter(each => @tables.still_counts(each.mark, from))
+  streams = survey.patches(@drainage, counting, proposed)
   prove every basin in @drainage.basins {
     every proposal: Mark? {
       every year: Year {
-        if basin.first <= basin.end <= streams.size {
+        if year >= from and basin.first <= basin.end <= streams.size {
           streams[basin.first..basin.end].sum(
             patches => projection.open_in_stream(@tables, patches, proposal, year)
           ) == @open_in_basin(basin, proposal, proposed, year)
@@ -101,11 +102,9 @@ pub fn Forest.land(self, proposed: [Cell], from: Year) -> Land {
       }
     }
   } by {
-    @streams_add_up(streams, proposed, basin.first, basin.end, Outlook {
-      tables: @tables,
-      proposal,
-      year,
-    })
+    outlook = Outlook { tables: @tables, proposal, year }
+    @regrown_adds_nothing(counting, proposed, from, outlook)
+    @streams_add_up(streams, proposed, basin.first, basin.end, outlook)
   }
 
   Land { tables: @tables, streams }
@@ -191,9 +190,11 @@ pub fn Forest.judge(self, work: Mark, cells: [Cell], last_year: Year) -> Answer 
   (land, below) = (@land(cells, work.year), @caps_below(cells))
   rooms = caps.rooms(land, below, work)
   prove every year: Year {
-    caps.fits(land, below, Mark { ..work, year }) == @fits_caps(Mark { ..work, year }, cells)
+    if year >= work.year {
+      caps.fits(land, below, Mark { ..work, year }) == @fits_caps(Mark { ..work, year }, cells)
+    }
   } by {
-    @land_fits_as_cells_do(land, below, Mark { ..work, year }, cells)
+    @land_fits_as_cells_do(land, below, work.year, Mark { ..work, year }, cells)
   }
 
   protected = cells.filter(cell => @protected.has(cell))

@@ -54,3 +54,10 @@ pub fn Tables.open_parts(self, mark: Mark, year: Year) -> Int {
   curve = @curve(mark.kind)
   curve[min(year - mark.year, curve.size - 1)].units
 }
+
+// Whether this disturbance leaves anything open in `from` or a later year.
+pub fn Tables.still_counts(self, mark: Mark, from: Year) -> Bool {
+  claim result == any year: Year { year >= from and @open_parts(mark, year) > 0 }
+
+  @open_parts(mark, max(mark.year, from)) > 0
+}

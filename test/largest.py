@@ -17,7 +17,8 @@ def set_up(council, ecologist):
     assert call(council, "GET", "/map")["grid"] == grid
 
     regrowth = [max(100 - 2 * age, 0) for age in range(300)]
-    call(ecologist, "PUT", "/regrowth", {"harvest": regrowth, "road": [100], "fire": regrowth}, 204)
+    harvest = [max(percent, 0.01) for percent in regrowth]  # so that every old one still counts
+    call(ecologist, "PUT", "/regrowth", {"harvest": harvest, "road": [100], "fire": regrowth}, 204)
     for n in range(0, STREAMS, 50):
         call(council, "PUT", f"/caps/s{n}", {"percent": 30}, 204)
 
