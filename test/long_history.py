@@ -34,6 +34,19 @@ def regrown_fires_stop_nothing(ecologist, forester):
     assert call(forester, "GET", "/basins")["basins"][0]["peak_cells"] == 1
 
 
+def too_many_fires_can_be_withdrawn(ecologist, forester):
+    supply_tables(ecologist, fire=[100, 1])
+    fires = call(ecologist, "GET", "/disturbances?status=observed")["disturbances"]
+    assert len(fires) == FIRES
+    assert call(ecologist, "GET", f"/disturbances/{fires[0]['id']}")["cells"] == burned_by(0)
+    for fire in fires[:-1]:
+        call(ecologist, "POST", f"/disturbances/{fire['id']}/withdraw", status=204)
+
+    # The last fire leaves 1% of each cell open, and the earlier plan has cleared this one.
+    answer = call(forester, "POST", "/checks", {"year": YEAR + 1, "cells": [[0, 0]]})
+    assert answer["basins"][0]["room_cells"] == 289_999.01
+
+
 def main():
     server = start()
     try:
@@ -41,6 +54,7 @@ def main():
         council, ecologist, forester = [join(admin, r) for r in ("council", "ecologist", "forester")]
         set_up(council, ecologist)
         regrown_fires_stop_nothing(ecologist, forester)
+        too_many_fires_can_be_withdrawn(ecologist, forester)
     finally:
         server.kill()
 
