@@ -170,6 +170,9 @@ pub fn page_of_entries(state: State, this_year: Year, wanted: Wanted, filter: Fi
     }
   }
 
+  // If the records are ever too many to project, an ecologist can still find those to withdraw.
+  claim if filter.status is some(:past | :observed | :withdrawn) { Forest.land never called }
+
   forest = state.forest()
   filter.page(state.disturbances, Holds.of(forest, this_year), wanted)
 }
@@ -215,6 +218,8 @@ pub fn full_entry(state: State, this_year: Year, id: Str) -> Entry {
   } else {
     fails
   }
+
+  claim if succeeds and result.status is :past | :observed | :withdrawn { Forest.land never called }
 
   disturbance = error.found(state.disturbances.get(id))
   forest = state.forest()
