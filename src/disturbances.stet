@@ -109,24 +109,21 @@ spec fn Entry.is_true_of(self, disturbance: Disturbance, forest: Forest, this_ye
     }
 }
 
+// Returns none for a plan, since its status takes a projection.
+fn settled_status(disturbance: Disturbance, this_year: Year) -> Status? {
+  if disturbance.withdrawn is not none { return :withdrawn }
+  if disturbance.basis is :observed { return :observed }
+  if disturbance.mark.year < this_year { :past } else { none }
+}
+
 fn standing(disturbance: Disturbance, holds: Holds) -> (Status, Hold?) {
-  if disturbance.withdrawn is not none { return (:withdrawn, none) }
-  if disturbance.basis is :observed { return (:observed, none) }
-  if disturbance.mark.year < holds.this_year { return (:past, none) }
+  if settled_status(disturbance, holds.this_year) is some(status) { return (status, none) }
   hold = holds.on(disturbance.mark.year, disturbance.cells.value)
   (if hold is none { :approved } else { :on_hold }, hold)
 }
 
-fn entry(id: Str, disturbance: Disturbance, holds: Holds) -> Entry {
-  // Work that counts has to be in the forest, or `Holds` might not have looked as far as its year.
-  claim result.id == id
-  claim if disturbance.withdrawn is not none
-      or holds.forest.footprints.has(disturbance.footprint()) {
-    result.is_true_of(disturbance, holds.forest, holds.this_year)
-  }
-
+fn Entry.of(id: Str, disturbance: Disturbance, status: Status, hold: Hold? = none) -> Entry {
   Disturbance { mark, cells, recorded, withdrawn, .. } = disturbance
-  (status, hold) = standing(disturbance, holds)
   Entry {
     id,
     kind: mark.kind,
@@ -137,6 +134,18 @@ fn entry(id: Str, disturbance: Disturbance, holds: Holds) -> Entry {
     withdrawn,
     cell_count: cells.size,
   }
+}
+
+fn entry(id: Str, disturbance: Disturbance, holds: Holds) -> Entry {
+  // Work that counts has to be in the forest, or `Holds` might not have looked as far as its year.
+  claim result.id == id
+  claim if disturbance.withdrawn is not none
+      or holds.forest.footprints.has(disturbance.footprint()) {
+    result.is_true_of(disturbance, holds.forest, holds.this_year)
+  }
+
+  (status, hold) = standing(disturbance, holds)
+  Entry.of(id, disturbance, status, hold)
 }
 
 pub data Filter is http.Query { status: Status? = none }
@@ -173,8 +182,31 @@ pub fn page_of_entries(state: State, this_year: Year, wanted: Wanted, filter: Fi
   // If the records are ever too many to project, an ecologist can still find those to withdraw.
   claim if filter.status is some(:past | :observed | :withdrawn) { Forest.land never called }
 
+  if filter.status is some(status) and status is :past | :observed | :withdrawn {
+    return settled_page(state.disturbances, status, this_year, wanted)
+  }
+
   forest = state.forest()
   filter.page(state.disturbances, Holds.of(forest, this_year), wanted)
+}
+
+fn settled_page(
+  rows: store.Table<Text, Disturbance>,
+  status: Status,
+  this_year: Year,
+  wanted: Wanted,
+) -> Entries {
+  claim every shown in result.disturbances {
+    rows.row(shown.id) is some(row)
+      and settled_status(row, this_year) == status
+      and shown == Entry.of(shown.id, row, status)
+  }
+
+  page = rows.all().page<Entry>(wanted.from, wanted.limit, (id, row) => {
+    if settled_status(row, this_year) == status { Entry.of(id, row, status) } else { none }
+  })
+
+  Entries { disturbances: page.items, next: page.next }
 }
 
 fn Filter.page(
@@ -222,6 +254,10 @@ pub fn full_entry(state: State, this_year: Year, id: Str) -> Entry {
   claim if succeeds and result.status is :past | :observed | :withdrawn { Forest.land never called }
 
   disturbance = error.found(state.disturbances.get(id))
+  if settled_status(disturbance, this_year) is some(status) {
+    return Entry { ..Entry.of(id, disturbance, status), cells: disturbance.cells.value }
+  }
+
   forest = state.forest()
   Entry { ..entry(id, disturbance, Holds.of(forest, this_year)), cells: disturbance.cells.value }
 }

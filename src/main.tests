@@ -396,6 +396,38 @@ test "approved work is on hold for as long as it wouldn't be approved again" {
   })
 }
 
+test "a list by status has each such record once, whatever lies between them" {
+  with_server(() => {
+    Department { ecologist, forester, .. } = department()
+    var ids = Map<Text, List<Text>>()
+    for _ in 0..2 {
+      for status in ["observed", "withdrawn", "past", "approved"] {
+        reply = match status {
+          "past" => forester.post("/proposals", at(2027, "[0,0]"))
+          "approved" => forester.post("/proposals", at(2028, "[0,0]"))
+          else => forester.post("/fires", at(2027, "[0,0]"))
+        }
+
+        ids.get_or_insert(status, []).push(reply.text_at("id"))
+      }
+    }
+
+    for id in ids["withdrawn"] {
+      expect ecologist.post("/disturbances/{id}/withdraw", "").status() == 204
+    }
+
+    move_clock(day * 365)
+    contractor = log_in("con")
+    for status, expected in ids {
+      path = "/disturbances?status={status}&limit=1"
+      first = contractor.get(path)
+      second = contractor.get("{path}&from={first.text_at("next")}")
+      expect [first.text_at("disturbances.0.id"), second.text_at("disturbances.0.id")] == expected
+      expect second.text_at("disturbances.0.status") == status and second.json_at("next") == "null"
+    }
+  })
+}
+
 test "a grid of another size has to be confirmed, and what's recorded stays where it was" {
   with_server(() => {
     Department { ecologist, .. } = department()
