@@ -207,6 +207,17 @@ test "a cap stays on its stream through a new map, until the council lifts it" {
   })
 }
 
+fn map_of_one(name: Str) -> Text {
+  "\{\"streams\":[\{\"code\":1,\"name\":{json.quote(name)}}],\"grid\":[[1]]}"
+}
+
+test "a map is refused if a name has dots after a semicolon, since no URL could cap that stream" {
+  with_server(() => {
+    expect joined("cal", :council).put("/caps/Creek%3B..", `{"percent":20}`).status() == 400
+    expect joined("eve", :ecologist).put("/map", map_of_one("Creek;..")).status() == 400
+  })
+}
+
 // In this department, 3 of Salmon River's 10 cells may be open at once, and 2 of Creek's 5.
 fn capped_department() -> Department {
   people = department()
