@@ -218,6 +218,29 @@ test "a map is refused if a name has dots after a semicolon, since no URL could 
   })
 }
 
+// This tries each name of up to three pieces that might mean something in a URL.
+test "the council can cap any stream that the map accepts, and lift that cap" {
+  set_time_limit(5m)
+  with_server(() => {
+    (council, ecologist) = (joined("cal", :council), joined("eve", :ecologist))
+    pieces = ["", "x̌", ".", "/", "\\", ";", "?", "#", " ", "%2e"]
+    names = pieces.flat_map(a => pieces.flat_map(b => pieces.map(c => "{a}{b}{c}")))
+    for name in Set.of(names) {
+      status = ecologist.put("/map", map_of_one(name)).status()
+
+      // Only a blank end or a dot is a reason to refuse one of these.
+      is_plain =
+        name != "" and name == name.trim() and not name.contains(".") and not name.contains("%2e")
+      if status == 400 and not is_plain { continue }
+
+      path = "/caps/{name.percent_encode()}"
+      expect status == 204 and council.put(path, `{"percent":20}`).status() == 204
+      expect council.get("/basins").json_at("basins.0.cap_percent") == "20.00"
+      expect council.delete(path).status() == 204
+    }
+  })
+}
+
 // In this department, 3 of Salmon River's 10 cells may be open at once, and 2 of Creek's 5.
 fn capped_department() -> Department {
   people = department()
