@@ -4,6 +4,7 @@ part proofs/drainage
 import error
 import json { Json }
 import server/store
+import web/paths
 
 const max_streams = 10_000
 const max_cells = 1_000_000
@@ -16,13 +17,7 @@ pub type Cell = (Coordinate, Coordinate)
 pub type StreamName = Text
   where 1 <= it.char_count() <= 100, "must have 1 to 100 characters",
     it == it.trim(), "can't have spaces around it",
-    suits_a_path(it), "can't have a control character, or a part that's . or .."
-
-// The council names a stream in a URL to cap it, and the server refuses paths that are ambiguous.
-fn suits_a_path(name: Str) -> Bool {
-  not name.bytes.any(byte => byte < 0x20 or byte == 0x7f)
-    and not name.replace("\\", "/").split('/').any(part => part == "." or part == "..")
-}
+    not it.bytes.any(byte => byte < 0x20 or byte == 0x7f), "can't have a control character"
 
 // `code` stands for the stream in the grid. Everything else knows it by name, so a new survey may
 // number the streams differently without moving a cap.
@@ -125,6 +120,7 @@ pub fn Drainage.of(supplied: StreamGrid) -> Drainage {
 
   StreamGrid { streams, grid } = supplied
   error.check(1 <= streams.size <= max_streams, "there must be 1 to {max_streams} streams")
+  check_names(streams)
   columns = grid.first()?.size else 0
   error.check(grid.all(row => row.size == columns), "the grid's rows must all be the same length")
   error.check(grid.size * columns <= max_cells, "the grid may have at most {max_cells} cells")
@@ -141,6 +137,17 @@ pub fn Drainage.of(supplied: StreamGrid) -> Drainage {
   proof pigeonhole(basins, basin => basin.stream, streams)
   proof spans_follow_the_flow(ordered, basins)
   Drainage { basins, rows: grid.size, columns, stream_of }
+}
+
+// The council names a stream in a URL to cap it, and the server refuses paths that are ambiguous.
+// This isn't a rule of StreamName, since a saved map with such a name has to stay readable.
+fn check_names(streams: [Stream]) {
+  for stream in streams {
+    error.check(
+      paths.is_safe_target("/{stream.name.percent_encode()}"),
+      "the name of the stream with code {stream.code} has a part that's . or ..",
+    )
+  }
 }
 
 // `below` is the position of the stream that this one flows into, or `sea`.

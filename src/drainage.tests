@@ -44,8 +44,14 @@ test "a map that makes no sense is refused, with the reason" {
 }
 
 test "a name that the council couldn't put in a URL is refused" {
-  expect StreamName.of(each("x̌ʷəlč", "Brook/Spring", "St. Mary")) is not none
-  expect StreamName.of(each("", " Creek", "a\nb", "..", "a/../b", "a\\.\\b")) is none
+  for name in ["x̌ʷəlč", "Brook/Spring", "St. Mary", "Mill Cr.; upper", "50% Fork", "a\\b"] {
+    expect refusal([stream(1, name)], [[1]]) == "accepted"
+  }
+
+  expect StreamName.of(each("", " Creek", "a\nb")) is none
+  for name in ["..", "a/../b", "a\\.\\b", "a;.."] {
+    expect refusal([stream(1, name)], [[1]]).contains("code 1 has a part that's . or ..")
+  }
 }
 
 type Pick = Int where 0 <= it <= 1000
