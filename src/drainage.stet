@@ -170,6 +170,8 @@ fn outlets_first(streams: [Stream]) -> List<Placed> {
   var waiting = List<Placed>()
   for stream in reverse streams {
     invariant are_tributaries(tributaries, streams)
+
+    // The search starts from just the streams that reach the sea.
     invariant every next in waiting {
       streams.has(next.stream) and next.below == sea and next.stream.flows_into is none
     }

@@ -83,6 +83,8 @@ pub fn a_reason_changes_no_reply(
   )
   prove identical(forest_before.protected, forest_after.protected)
   prove identical(forest_before, forest_after)
+
+  // The other replies are made from rows, so each kind of read is taken in turn.
   prove identical(before, after) by { cases asked }
   proof_only(identical(before, after))
 }
