@@ -14,6 +14,19 @@ protects the stream was chosen.
    foresters start.
 5. **What happens to approved work after a fire, a lower cap or a new protected area?** It keeps its
    room and is shown as on hold. People decide what to withdraw.
+6. **Should a table have to begin near 100%?** It needn't. So one that's sent in fractions, such as
+   `[1, 0.6, 0]`, is accepted as 1%, and a whole basin can then be cleared under a 20% cap. The
+   council could set a least first entry.
+7. **Should the council confirm a new map?** It doesn't. A map that swaps two streams' names moves a
+   cap to other land, and a smaller grid stops counting the fires that fall outside it. Ecologists
+   are trusted with both, and neither the old map nor the old tables are kept.
+8. **May two harvests be approved for the same cells in the same year?** They may, and neither
+   forester is told of the other. The second could be refused.
+9. **Should a fire that runs off the grid be recorded in part?** It's refused whole, and has to be
+   sent again without those cells.
+10. **Should one account's work be limited?** It isn't. On the largest grid, a contractor's repeated
+    reads can slow everyone's replies by seconds, and staff can record more than can be projected
+    (README.md, Sizes). If that's done with plans, they can't be listed to be withdrawn.
 
 ## Rules that must always hold
 1. No harvest or road is approved unless every capped basin downstream of it stays within its cap,
@@ -46,9 +59,12 @@ protects the stream was chosen.
 - Proposed cells have to feed a stream. Other cells only have to be inside the grid.
 - A cap belongs to its stream's name. A map that leaves out a capped stream is refused, as is one
   whose streams flow in a circle or that has a basin with no land.
+- A stream's name has to be safe in a URL, so it can't have a part that's `.` or `..`, as in `a/..`
+  or `a;.`, even if that's escaped.
 - Records keep their rows and columns when the map changes. A cell that no longer feeds a stream
   counts toward no basin.
 - Contractors may read everything but the reasons and the list of people, and change no records.
 - The admin manages accounts, and otherwise sees what a contractor does. But they can give anyone
   any role, so they have to be trusted with the reasons too.
+- Inviting a name that hasn't joined yet, in any letter case, replaces its code and its role.
 - Someone who forgets their password is removed and invited again. What they recorded stays.

@@ -72,12 +72,19 @@ A disturbance's `status` is `approved`, `on_hold`, `past`, `observed` or `withdr
 only start work that's `approved`. A `hold` is `over_cap`, `protected` or `off_map`.
 
 The lists of areas and disturbances leave out cells, and come in pages: pass a reply's `next` as
-`?from=`. A write that's repeated with the same `Idempotency-Key` header is done once.
+`?from=`. A write that's repeated within a day with the same `Idempotency-Key` header is done once.
+The repeat gets the first reply, even if the work has since been withdrawn or put on hold.
 
 ## Sizes
 The grid may have a million cells and 10,000 streams, a table 300 years, and a request 32 MiB. On
 that grid with 20,000 past harvests, a proposal took under 0.1 s. When every cell had a history of
-its own and plans ran a century ahead, it took about 3 s, during which other writes wait.
+its own and plans ran a century ahead, it took 3 to 7 s, during which other writes wait.
+
+Time and memory grow with the records that haven't yet regrown to 0%. If those overlap some 15 deep
+on a million cells, with no two cells alike, a proposal gets 413, and a check, a plan's status and
+`GET /basins` get 507. Fires are still recorded then, and an ecologist can find what to withdraw by
+`GET /disturbances?status=observed`. Asking for a `?year=` long ago counts the older records too, so
+it's slower, and reaches that limit sooner.
 
 ## What's proved, and what's only tested
 These are proved, cell by cell from the stored map, tables and records:
@@ -92,8 +99,8 @@ These are proved, cell by cell from the stored map, tables and records:
 - No route can approve work that wasn't allowed just before that change.
 - No proposal takes any stream over its cap in any year, or further over it.
 - A cell never counts as more than fully cleared, or as less than any one of its disturbances.
-- The room in an answer is the least that's left in any year from the work's on. The areas, the
-  peak and the room in `GET /basins` are right too.
+- The room in an answer is the least that's left in any year from the work's on. The areas in
+  cells, the peak and the room in `GET /basins` are right too.
 - The first year in an answer fits, and none does between the year asked for and that one. If
   there's no first year for work that's over a cap, none fits up to the planning limit.
 - Each status and hold that's shown is right. Work is `approved` exactly when it was approved, isn't
@@ -123,9 +130,10 @@ These are only tested:
   the right HTTP status. That includes all of what the routes for caps, tables, past work,
   withdrawals and lifting an area save, beyond the rules above.
 - That the year changes at midnight UTC.
-- That every map that makes sense is accepted, and reads back.
-- That the lists leave nothing out, and that the order and the pages of the list of areas don't
-  depend on a reason. Each row of that list is proved not to.
+- That every map that makes sense is accepted and reads back, and that each stream can be capped.
+- The exact `open_percent` of a basin. It's proved to be over the cap just when the basin is.
+- That the lists have just the rows that were asked for, and that the order and the pages of the
+  list of areas don't depend on a reason. Each row of that list is proved not to.
 - That each route refuses the wrong roles, in words that don't depend on a reason.
 - That approvals outlast crashes, and that proposals at the same moment can't share the same room.
 
