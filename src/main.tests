@@ -644,3 +644,54 @@ test "a first year may be the planning limit, and one past it is only given afte
     expect forester.post("/proposals", at(2128, "[0,2],[0,3]")).status() == 201
   })
 }
+
+const readme_tables = `{"harvest":[100,60,20,0],"road":[100],"fire":[100,100,50,0]}`
+
+// This has README.md's map of ten cells and its tables, with River capped at 20%.
+fn readme_department() -> Department {
+  people = department()
+  ten_cells =
+    `{"streams":[{"code":1,"name":"River"},{"code":2,"name":"Creek","flows_into":"River"}],`
+      + `"grid":[[2,2,2,2,2],[1,1,1,1,1]]}`
+  expect people.ecologist.put("/map?resize=true", ten_cells).status() == 204
+  expect people.ecologist.put("/regrowth", readme_tables).status() == 204
+  expect people.council.put("/caps/River", `{"percent":20}`).status() == 204
+  people
+}
+
+test "a table in fractions is refused, so it can't switch the caps off" {
+  with_server(() => {
+    Department { ecologist, forester, .. } = readme_department()
+    fractions = `{"harvest":[1,0.6,0],"road":[100],"fire":[100,0]}`
+    refused = ecologist.put("/regrowth", fractions)
+    expect refused.status() == 400 and refused.text_at("message").contains("harvest")
+    expect refused.text_at("message").contains("percents, with 100 for fully open")
+    expect forester.put("/regrowth", fractions).status() == 403
+    expect ecologist.get("/regrowth").body
+      == `{"harvest":[100.00,60.00,20.00,0.00],"road":[100.00],"fire":[100.00,100.00,50.00,0.00]}`
+
+    answer = forester.post(
+      "/checks",
+      at(2050, "[0,0],[0,1],[0,2],[0,3],[0,4],[1,0],[1,1],[1,2],[1,3],[1,4]"),
+    )
+    expect answer.text_at("verdict") == "over_cap" and answer.json_at("first_year") == "null"
+    expect answer.text_at("basins.0.stream") == "River"
+    expect answer.json_at("basins.0.room_cells") == "-8.0000"
+  })
+}
+
+test "each table has to begin above 1, and its later entries may be as low as 0" {
+  with_server(() => {
+    ecologist = readme_department().ecologist
+    for (kind, was, low) in [("road", "[100]", "[1]"), ("fire", "[100,100,50,0]", "[0]")] {
+      refused = ecologist.put("/regrowth", readme_tables.replace(was, low))
+      expect refused.status() == 400
+      expect ["harvest", "road", "fire"].filter(name => refused.contains(name)) == [kind]
+    }
+
+    for harvest in ["[1.01,0]", "[100,1,0.5,0]", "[100,60,20,0]"] {
+      tables = readme_tables.replace("[100,60,20,0]", harvest)
+      expect ecologist.put("/regrowth", tables).status() == 204
+    }
+  })
+}
