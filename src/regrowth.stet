@@ -40,6 +40,13 @@ fn Tables.curve(self, kind: Kind) -> [Percent] {
   }
 }
 
+// Whether one of these could have been written in fractions, which never go above 1.
+pub fn Tables.may_be_fractions(self) -> Bool {
+  not (@harvest.any(entry => entry > 1)
+    and @road.any(entry => entry > 1)
+    and @fire.any(entry => entry > 1))
+}
+
 // Returns the parts of a cell that this disturbance alone leaves open in `year`.
 pub fn Tables.open_parts(self, mark: Mark, year: Year) -> Int {
   claim 0 <= result <= whole_cell

@@ -271,6 +271,14 @@ pub State is saved_state.Stored {
       tx.keeps_rule("only ecologists change the grid and the regrowth tables", by_ecologist)
     proved require kept_ecology
 
+    // This isn't part of the tables' type, since any that were saved before the rule still apply.
+    in_percents = regrowth_row.all_changes(
+      before.regrowth_row,
+      (_, _, row) => not (row is some(tables) and tables.may_be_fractions()),
+    )
+    kept_percents = tx.keeps_rule("new regrowth tables aren't in fractions", in_percents)
+    proved require kept_percents
+
     by_right_role = disturbances.all_changes(
       before.disturbances,
       (_, was, row) => match (was, row) {

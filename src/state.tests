@@ -19,6 +19,21 @@ test "only ecologists change the grid and the regrowth tables" {
     == [:ecologist]
 }
 
+test "nobody supplies a table in fractions, but one that's saved can be replaced" {
+  percents = regrowth.no_regrowth
+  fractions = each(
+    regrowth.Tables { ..percents, harvest: [1, 0.6, 0] },
+    regrowth.Tables { ..percents, road: [0.8] },
+    regrowth.Tables { ..percents, fire: [0] },
+  )
+  expect allowed_roles(State {}, state => state.set_regrowth_tables(fractions)) == []
+
+  var saved = State {}
+  saved.set_regrowth_tables(fractions)
+  expect allowed_roles(saved, state => state.set_regrowth_tables(percents)) == [:ecologist]
+  expect allowed_roles(saved, state => state.caps.put("Creek", 20)) == [:council]
+}
+
 fn signed() -> Signature { Signature { by: "ann", at: Moment.epoch() } }
 
 fn observe(edit state: State, kind: regrowth.Kind) {
