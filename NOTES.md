@@ -14,9 +14,8 @@ protects the stream was chosen.
    foresters start.
 5. **What happens to approved work after a fire, a lower cap or a new protected area?** It keeps its
    room and is shown as on hold. People decide what to withdraw.
-6. **Should a table have to begin near 100%?** It needn't. So one that's sent in fractions, such as
-   `[1, 0.6, 0]`, is accepted as 1%, and a whole basin can then be cleared under a 20% cap. The
-   council could set a least first entry.
+6. **Should a table have to begin near 100%?** Settled: it has to begin above 1, which rules out
+   fractions. One that's already saved applies until it's replaced.
 7. **Should the council confirm a new map?** It doesn't. A map that swaps two streams' names moves a
    cap to other land, and a smaller grid stops counting the fires that fall outside it. Ecologists
    are trusted with both, and neither the old map nor the old tables are kept.
@@ -41,6 +40,7 @@ protects the stream was chosen.
    regrowth tables.
 8. Work is only shown as `approved` while it's clear of the protected areas, still on the map, and
    within every cap downstream in its year and every later one.
+9. A table that's written in fractions is never accepted.
 
 ## Other rules that a user would notice
 - All cells have the same area, and a basin is only the land that's on the grid.

@@ -65,6 +65,11 @@ ecologists and foresters, and "everyone" is anyone who is signed in.
 | `POST /join`, `POST /login` | anyone | `code` and `password`, or `name` and `password`. A login gives a bearer `token` |
 | `POST /password`, `POST /logout` | everyone | The first takes `old_password` and `new_password` |
 
+A table's entries are percents, with 100 for fully open, and not fractions. `PUT /regrowth` gives
+400 and changes nothing if the first entry of any table is 1 or less. Later entries may be as low as
+0. Tables that were saved before this rule apply until they're replaced, so if you have older data,
+look at `GET /regrowth`.
+
 An answer's `verdict` is `fits`, `over_cap` or `protected`. Its `basins` are the capped ones
 downstream, each with the `room_cells` that the work would leave in its `tightest_year`.
 
@@ -116,6 +121,7 @@ These are proved of every route, and also checked on every change:
 
 - Only the council changes caps and protected areas, and only ecologists the grid and the tables.
   A new map keeps every capped stream.
+- No new table is in fractions: each has an entry above 1.
 - A disturbance is never deleted or rewritten. Work isn't approved for a past year, and nothing is
   observed in a future one. Once a disturbance's year has begun, only an ecologist withdraws it.
 

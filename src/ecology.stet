@@ -21,6 +21,7 @@ fn show_regrowth(_: SignedIn<Text>) -> regrowth.Tables { database.state().regrow
 fn set_regrowth(caller: SignedIn<Text>, request: Request, tables: regrowth.Tables) -> Response {
   database.write(request, caller, (state, tx) => {
     access.permit(tx.role, :supply_ecology)
+    tables.check_in_percents()
     state.set_regrowth_tables(tables)
     http.empty(204)
   })

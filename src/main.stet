@@ -9,6 +9,7 @@
 // 6. Contractors aren't shown reasons: `access.reason_shown_to`, the claim below, and privacy.stet.
 // 7. Who changes what: `roles.may`, which the routes and `State.rules` both ask.
 // 8. Crews can act on `approved`: `Holds.on`, and `Entry.is_true_of` in disturbances.stet.
+// 9. No table in fractions is accepted: `Tables.check_in_percents`, and `State.rules`.
 
 import cores
 import settings

@@ -1,4 +1,5 @@
 // How open a cell is, as the forest grows back after each thing that cleared it.
+import error
 import json { Json }
 
 pub type Kind = harvest | road | fire
@@ -45,6 +46,18 @@ pub fn Tables.may_be_fractions(self) -> Bool {
   not (@harvest.any(entry => entry > 1)
     and @road.any(entry => entry > 1)
     and @fire.any(entry => entry > 1))
+}
+
+// Fails with 400 unless each table begins above 1%.
+pub fn Tables.check_in_percents(self) {
+  claim succeeds == not @may_be_fractions()
+
+  for kind in Kind.all {
+    error.check(
+      @curve(kind)[0] > 1,
+      "the {kind} table must begin above 1, since entries are percents, with 100 for fully open",
+    )
+  }
 }
 
 // Returns the parts of a cell that this disturbance alone leaves open in `year`.
