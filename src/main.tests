@@ -695,3 +695,56 @@ test "each table has to begin above 1, and its later entries may be as low as 0"
     }
   })
 }
+
+// Returns each row of a list as its id, its status and any hold.
+fn listed(reply: Reply) -> List<Text> {
+  expect reply.status() == 200
+  json.parse(reply.body).at("disturbances").items().map<Text>(row => {
+    "{row.at("id").text()} {row.at("status").text()} {row.at("hold").opt_text() else "-"}"
+  })
+}
+
+test "plans are listed as `planned`, with no hold, only when that's asked for" {
+  with_server(() => {
+    Department { council, forester, contractor, .. } = readme_department()
+    a = forester.post("/proposals", at(2050, "[1,0]")).text_at("id")
+    b = forester.post("/proposals", at(2060, "[1,1]")).text_at("id")
+    c = forester.post("/proposals", at(2070, "[1,2]")).text_at("id")
+    expect forester.post("/disturbances/{c}/withdraw", "").status() == 204
+    fire = forester.post("/fires", at(2027, "[0,0]")).text_at("id")
+    expect protect(council, "[1,1]", "camas").status() == 201
+
+    path = "/disturbances?status=planned"
+    plans = contractor.get(path)
+    expect listed(plans) == ["{a} planned -", "{b} planned -"] and not plans.body.contains("hold")
+    expect plans.json_at("disturbances.0")
+      == contractor.get("/disturbances").json_at("disturbances.0").replace("approved", "planned")
+    expect anonymous().get(path).status() == 401
+
+    first = contractor.get("{path}&limit=1")
+    second = contractor.get("{path}&limit=1&from={first.text_at("next")}")
+    expect listed(first) == ["{a} planned -"]
+    expect listed(second) == ["{b} planned -"] and second.json_at("next") == "null"
+
+    expect listed(contractor.get("/disturbances"))
+      == ["{a} approved -", "{b} on_hold protected", "{c} withdrawn -", "{fire} observed -"]
+    expect contractor.get("/disturbances/{a}").text_at("status") == "approved"
+  })
+}
+
+test "a plan is listed as `planned` until its year has ended" {
+  with_server(() => {
+    planner = department().forester
+    ending = planner.post("/proposals", at(2027, "[1,0]")).text_at("id")
+    coming = planner.post("/proposals", at(2028, "[1,1]")).text_at("id")
+
+    move_to_new_year(-5s)
+    contractor = log_in("con")
+    expect listed(contractor.get("/disturbances?status=planned"))
+      == ["{ending} planned -", "{coming} planned -"]
+
+    wait(5s)
+    expect listed(contractor.get("/disturbances?status=planned")) == ["{coming} planned -"]
+    expect listed(contractor.get("/disturbances?status=past")) == ["{ending} past -"]
+  })
+}
