@@ -179,8 +179,10 @@ pub fn page_of_entries(state: State, this_year: Year, wanted: Wanted, filter: Fi
     }
   }
 
-  // If the records are ever too many to project, an ecologist can still find those to withdraw.
-  claim if filter.status is some(:past | :observed | :withdrawn) { Forest.land never called }
+  // If the records are ever too many to project, people can still find those to withdraw.
+  claim if filter.status is some(status) and status is not :approved | :on_hold {
+    Forest.land never called
+  }
 
   if filter.status is some(status) and status is :past | :observed | :withdrawn {
     return settled_page(state.disturbances, status, this_year, wanted)
