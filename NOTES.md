@@ -23,9 +23,8 @@ protects the stream was chosen.
    forester is told of the other. The second could be refused.
 9. **Should a fire that runs off the grid be recorded in part?** It's refused whole, and has to be
    sent again without those cells.
-10. **Should one account's work be limited?** It isn't. On the largest grid, a contractor's repeated
-    reads can slow everyone's replies by seconds, and staff can record more than can be projected
-    (README.md, Sizes). If that's done with plans, they can't be listed to be withdrawn.
+10. **Should one account's work be limited?** Settled: no account is limited. If there are too many
+    plans to project, `?status=planned` is the way back (README.md, Sizes).
 
 ## Rules that must always hold
 1. No harvest or road is approved unless every capped basin downstream of it stays within its cap,
@@ -41,6 +40,8 @@ protects the stream was chosen.
 8. Work is only shown as `approved` while it's clear of the protected areas, still on the map, and
    within every cap downstream in its year and every later one.
 9. A table that's written in fractions is never accepted.
+10. However much is on record, every plan that still stands can be found, and withdrawn by a role
+    that may withdraw it.
 
 ## Other rules that a user would notice
 - All cells have the same area, and a basin is only the land that's on the grid.

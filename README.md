@@ -76,6 +76,10 @@ downstream, each with the `room_cells` that the work would leave in its `tightes
 A disturbance's `status` is `approved`, `on_hold`, `past`, `observed` or `withdrawn`. Crews should
 only start work that's `approved`. A `hold` is `over_cap`, `protected` or `off_map`.
 
+`GET /disturbances?status=planned` lists the work that's `approved` or `on_hold`, without saying
+which. Each row has the status `planned` and no `hold`, and no other reply shows that status.
+**`planned` doesn't clear a crew to start,** since the work may be on hold.
+
 The lists of areas and disturbances leave out cells, and come in pages: pass a reply's `next` as
 `?from=`. A write that's repeated within a day with the same `Idempotency-Key` header is done once.
 The repeat gets the first reply, even if the work has since been withdrawn or put on hold.
@@ -87,9 +91,15 @@ its own and plans ran a century ahead, it took 3 to 7 s, during which other writ
 
 Time and memory grow with the records that haven't yet regrown to 0%. If those overlap some 15 deep
 on a million cells, with no two cells alike, a proposal gets 413, and a check, a plan's status and
-`GET /basins` get 507. Fires are still recorded then, and an ecologist can find what to withdraw by
-`GET /disturbances?status=observed`. Asking for a `?year=` long ago counts the older records too, so
-it's slower, and reaches that limit sooner.
+`GET /basins` get 507. Asking for a `?year=` long ago counts the older records too, so it's slower,
+and reaches that limit sooner. Fires are still recorded then, and this is the way back:
+
+1. List the plans by `GET /disturbances?status=planned`, and what's on the ground by
+   `?status=observed` and `?status=past`. These lists take no projection, so they still answer.
+   Each row's `cell_count` shows which records are large.
+2. Withdraw those that shouldn't stand, by `POST /disturbances/:id/withdraw`. A forester withdraws a
+   plan for a later year, and an ecologist anything whose year has begun.
+3. Send the proposal again. If it still gets 413, more has to be withdrawn.
 
 ## What's proved, and what's only tested
 These are proved, cell by cell from the stored map, tables and records:
@@ -111,6 +121,8 @@ These are proved, cell by cell from the stored map, tables and records:
 - Each status and hold that's shown is right. Work is `approved` exactly when it was approved, isn't
   withdrawn or past, avoids the protected cells, still feeds streams, and no cap downstream is broken
   in its year or a later one.
+- Only work that's approved or on hold is shown as `planned`, and only in the list that asks for
+  that. No projection is made for that list, or for those of past, observed or withdrawn records.
 - A fire is recorded exactly when staff send it, its year has begun and its cells are on the grid,
   whatever the caps and the protected areas say.
 - For anyone but staff, changing an area's reason changes no check, basin, disturbance, map, table
@@ -138,7 +150,7 @@ These are only tested:
 - That the year changes at midnight UTC.
 - That every map that makes sense is accepted and reads back, and that each stream can be capped.
 - The exact `open_percent` of a basin. It's proved to be over the cap just when the basin is.
-- That the lists have just the rows that were asked for, and that the order and the pages of the
+- That a list leaves out no row that was asked for, so that every plan can be found, and that the order and the pages of the
   list of areas don't depend on a reason. Each row of that list is proved not to.
 - That each route refuses the wrong roles, in words that don't depend on a reason.
 - That approvals outlast crashes, and that proposals at the same moment can't share the same room.

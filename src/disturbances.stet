@@ -78,7 +78,8 @@ fn withdraw(caller: SignedIn<Text>, request: Request, id: Str) -> Response {
 }
 
 // Only work that is `approved` may go ahead. Once its year is over it's `past`, and counts as done.
-pub type Status = approved | on_hold | past | observed | withdrawn
+// `planned` is either of the first two, and is only shown in the list that asks for it.
+pub type Status = approved | on_hold | planned | past | observed | withdrawn
 
 // A list leaves out `cells`.
 pub data Entry is Json {
@@ -99,25 +100,27 @@ spec fn Entry.is_true_of(self, disturbance: Disturbance, forest: Forest, this_ye
   is_planned = withdrawn is none and basis is :approved and mark.year >= this_year
   hold = if is_planned { hold_due(forest, mark.year, cells.value) } else { none }
   (@kind, @year, @cell_count) == (mark.kind, mark.year, cells.size)
-    and @hold == hold
+    and @hold == (if @status is :planned { none } else { hold })
     and match @status {
       :approved => is_planned and hold is none
       :on_hold => hold is not none
+      :planned => is_planned
       :past => withdrawn is none and basis is :approved and mark.year < this_year
       :observed => withdrawn is none and basis is :observed
       :withdrawn => withdrawn is not none
     }
 }
 
-// Returns none for a plan, since its status takes a projection.
-fn settled_status(disturbance: Disturbance, this_year: Year) -> Status? {
+// What the record alone says. Telling whether a plan is approved or on hold takes a projection.
+fn status_on_record(disturbance: Disturbance, this_year: Year) -> Status {
   if disturbance.withdrawn is not none { return :withdrawn }
   if disturbance.basis is :observed { return :observed }
-  if disturbance.mark.year < this_year { :past } else { none }
+  if disturbance.mark.year < this_year { :past } else { :planned }
 }
 
 fn standing(disturbance: Disturbance, holds: Holds) -> (Status, Hold?) {
-  if settled_status(disturbance, holds.this_year) is some(status) { return (status, none) }
+  status = status_on_record(disturbance, holds.this_year)
+  if status is not :planned { return (status, none) }
   hold = holds.on(disturbance.mark.year, disturbance.cells.value)
   (if hold is none { :approved } else { :on_hold }, hold)
 }
@@ -138,7 +141,7 @@ fn Entry.of(id: Str, disturbance: Disturbance, status: Status, hold: Hold? = non
 
 fn entry(id: Str, disturbance: Disturbance, holds: Holds) -> Entry {
   // Work that counts has to be in the forest, or `Holds` might not have looked as far as its year.
-  claim result.id == id
+  claim result.id == id and result.status is not :planned
   claim if disturbance.withdrawn is not none
       or holds.forest.footprints.has(disturbance.footprint()) {
     result.is_true_of(disturbance, holds.forest, holds.this_year)
@@ -156,6 +159,7 @@ Entries is Json { writes_null = true }
 fn Filter.entry(self, id: Str, disturbance: Disturbance, holds: Holds) -> Entry? {
   claim if result is some(shown) {
     shown.id == id
+      and shown.status is not :planned
       and (@status is none or @status == shown.status)
       and if disturbance.withdrawn is not none
           or holds.forest.footprints.has(disturbance.footprint()) {
@@ -179,20 +183,30 @@ pub fn page_of_entries(state: State, this_year: Year, wanted: Wanted, filter: Fi
     }
   }
 
+  claim if succeeds {
+    every shown in result.disturbances {
+      if filter.status is some(asked) {
+        shown.status == asked
+      } else {
+        shown.status is not :planned
+      }
+    }
+  }
+
   // If the records are ever too many to project, people can still find those to withdraw.
   claim if filter.status is some(status) and status is not :approved | :on_hold {
     Forest.land never called
   }
 
-  if filter.status is some(status) and status is :past | :observed | :withdrawn {
-    return settled_page(state.disturbances, status, this_year, wanted)
+  if filter.status is some(status) and status is :planned | :past | :observed | :withdrawn {
+    return page_on_record(state.disturbances, status, this_year, wanted)
   }
 
   forest = state.forest()
   filter.page(state.disturbances, Holds.of(forest, this_year), wanted)
 }
 
-fn settled_page(
+fn page_on_record(
   rows: store.Table<Text, Disturbance>,
   status: Status,
   this_year: Year,
@@ -200,12 +214,12 @@ fn settled_page(
 ) -> Entries {
   claim every shown in result.disturbances {
     rows.row(shown.id) is some(row)
-      and settled_status(row, this_year) == status
+      and status_on_record(row, this_year) == status
       and shown == Entry.of(shown.id, row, status)
   }
 
   page = rows.all().page<Entry>(wanted.from, wanted.limit, (id, row) => {
-    if settled_status(row, this_year) == status { Entry.of(id, row, status) } else { none }
+    if status_on_record(row, this_year) == status { Entry.of(id, row, status) } else { none }
   })
 
   Entries { disturbances: page.items, next: page.next }
@@ -226,6 +240,7 @@ fn Filter.page(
   claim every shown in result.disturbances {
     rows.row(shown.id) is some(row)
       and shown.is_true_of(row, holds.forest, holds.this_year)
+      and shown.status is not :planned
       and (@status is none or @status == shown.status)
   }
 
@@ -248,6 +263,7 @@ pub fn full_entry(state: State, this_year: Year, id: Str) -> Entry {
   claim if state.disturbances.row(id) is some(row) {
     succeeds
       and result.is_true_of(row, state.forest(), this_year)
+      and result.status is not :planned
       and result.cells == row.cells.value
   } else {
     fails
@@ -256,7 +272,8 @@ pub fn full_entry(state: State, this_year: Year, id: Str) -> Entry {
   claim if succeeds and result.status is :past | :observed | :withdrawn { Forest.land never called }
 
   disturbance = error.found(state.disturbances.get(id))
-  if settled_status(disturbance, this_year) is some(status) {
+  status = status_on_record(disturbance, this_year)
+  if status is not :planned {
     return Entry { ..Entry.of(id, disturbance, status), cells: disturbance.cells.value }
   }
 

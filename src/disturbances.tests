@@ -50,3 +50,13 @@ test "every record is found once in the lists that take no projection" (
   expect found.map<Text>(shown => shown.id).sorted()
     == List.filled_by(drawn.size, number => "{number}").sorted()
 }
+
+test "the list of plans is the work that's approved or on hold, without saying which" (
+  drawn: List<Drawn>,
+  limit: FewRows,
+) {
+  state = state_with(drawn)
+  plans = whole_list(state, none, 1000).filter(shown => shown.status is :approved | :on_hold)
+  expect whole_list(state, :planned, limit)
+    == plans.map(plan => Entry { ..plan, status: :planned, hold: none })
+}
