@@ -125,6 +125,8 @@ These are proved, cell by cell from the stored map, tables and records:
   that. No projection is made for that list, or for those of past, observed or withdrawn records.
 - A fire is recorded exactly when staff send it, its year has begun and its cells are on the grid,
   whatever the caps and the protected areas say.
+- A record that still stands is withdrawn exactly when a forester asks before its year, or an
+  ecologist from its year on. That takes no projection.
 - For anyone but staff, changing an area's reason changes no check, basin, disturbance, map, table
   or area that they ask for, and no refusal of those. One function can read a stored reason, and it
   only does so for staff.

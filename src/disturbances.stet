@@ -65,16 +65,36 @@ fn record(edit state: State, edit tx: Tx, mark: Mark, cells: [Cell]) -> Response
 }
 
 fn withdraw(caller: SignedIn<Text>, request: Request, id: Str) -> Response {
-  database.write(request, caller, (state, tx) => {
-    disturbance = error.found(state.disturbances.get(id))
-    access.permit(tx.role, disturbance.action_to_withdraw(tx.now))
-    if disturbance.withdrawn is not none {
-      fail error.conflict("it's already withdrawn", code: "withdrawn")
-    }
+  database.write(request, caller, (state, tx) => save_withdrawal(edit state, edit tx, id))
+}
 
-    state.withdraw(id, records.signature(tx))
-    http.empty(204)
-  })
+fn save_withdrawal(edit state: State, edit tx: Tx, id: Str) -> Response {
+  // These are the only grounds for refusing, so nothing else that's on record is one.
+  claim succeeds
+    == ((old state).disturbances.row(id) is some(row)
+      and row.withdrawn is none
+      and old tx.role
+        == if row.mark.year > records.year_of(old tx.now) {
+          Role.forester.rank
+        } else {
+          Role.ecologist.rank
+        })
+
+  claim if succeeds {
+    state.disturbances.row(id) is some(row) and row.withdrawn is not none
+  }
+
+  // This is the way back when the records are too many to project.
+  claim never uses State.forest
+
+  disturbance = error.found(state.disturbances.get(id))
+  access.permit(tx.role, disturbance.action_to_withdraw(tx.now))
+  if disturbance.withdrawn is not none {
+    fail error.conflict("it's already withdrawn", code: "withdrawn")
+  }
+
+  state.withdraw(id, records.signature(tx))
+  http.empty(204)
 }
 
 // Only work that is `approved` may go ahead. Once its year is over it's `past`, and counts as done.

@@ -10,7 +10,8 @@
 // 7. Who changes what: `roles.may`, which the routes and `State.rules` both ask.
 // 8. Crews can act on `approved`: `Holds.on`, and `Entry.is_true_of` in disturbances.stet.
 // 9. No table in fractions is accepted: `Tables.check_in_percents`, and `State.rules`.
-// 10. Every plan can be found and withdrawn: `disturbances.page_of_entries`, and its tests.
+// 10. Every plan can be found and withdrawn: `page_of_entries` and `save_withdrawal` in
+//     disturbances.stet, and disturbances.tests.
 
 import cores
 import settings
