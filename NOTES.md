@@ -25,6 +25,9 @@ protects the stream was chosen.
    sent again without those cells.
 10. **Should one account's work be limited?** Settled: no account is limited. If there are too many
     plans to project, `?status=planned` is the way back (README.md, Sizes).
+11. **Must a withdrawal work on a small server whose memory is full?** It rewrites the plan's cells,
+    so with under 4 GB the largest may need a restart with more memory (README.md, Sizes). Saving
+    withdrawals apart from the cells would lessen that, but changes the stored data.
 
 ## Rules that must always hold
 1. No harvest or road is approved unless every capped basin downstream of it stays within its cap,

@@ -101,6 +101,12 @@ and reaches that limit sooner. Fires are still recorded then, and this is the wa
    plan for a later year, and an ecologist anything whose year has begun.
 3. Send the proposal again. If it still gets 413, more has to be withdrawn.
 
+Every record stays in memory, even once it's withdrawn. When they fill three quarters of
+`STET_MEMORY`, which is the machine's memory unless it's set, new records are refused. Give the
+largest grid at least 4 GB. With that, a full server still listed and withdrew plans of a million
+cells. With 1.5 GB it couldn't withdraw them, and could refuse a login, until it was restarted with
+more.
+
 ## What's proved, and what's only tested
 These are proved, cell by cell from the stored map, tables and records:
 
