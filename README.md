@@ -41,6 +41,21 @@ call $fay POST /proposals '{"year":2050, "cells":[[0,0],[0,1]]}'
 # {"error":"over_cap","verdict":"over_cap","first_year":2052,"basins":[{…,"room_cells":-1.0000}]}
 ```
 
+### Backups
+**A data folder whose journal has been cut short can start without a warning, and without its last
+approvals.** Their room would then be given out again. That happens if the folder has no `state.end`,
+which only a clean stop leaves, so don't copy the folder of a running server.
+
+1. Stop the server with SIGTERM, and wait for it to exit with 0.
+2. Copy the whole folder, as by `cp -a data backup`, and check that the copy has `state.end`.
+3. Start the server again. Keep the copy on another machine, and keep it private, since it has the
+   protected areas' reasons.
+
+To restore it, stop the server, move its folder aside, copy the whole backup into its place, and
+start the server. If that copy has been cut short, the server says so and exits with 4. Copy it again
+or use an older backup, and don't remove `state.end`. Whatever was saved after the backup is lost,
+including changes to caps, protected areas and accounts, so enter those again before new proposals.
+
 ## Routes
 A cell is `[row, column]`, counted from 0, and areas are in cells. "Staff" are the council,
 ecologists and foresters, and "everyone" is anyone who is signed in.
@@ -162,6 +177,9 @@ These are only tested:
   list of areas don't depend on a reason. Each row of that list is proved not to.
 - That each route refuses the wrong roles, in words that don't depend on a reason.
 - That approvals outlast crashes, and that proposals at the same moment can't share the same room.
+- That a backup can be restored, and that tables which were saved in fractions still load.
+- That plans can be listed and withdrawn at the limits under Sizes. The test of a full store is
+  slow/full_store.py, which is run by hand.
 
 The claims could misread the rules, so verdicts, rooms and holds are also compared with a separate
 model, on small generated maps.
