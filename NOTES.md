@@ -14,20 +14,23 @@ protects the stream was chosen.
    foresters start.
 5. **What happens to approved work after a fire, a lower cap or a new protected area?** It keeps its
    room and is shown as on hold. People decide what to withdraw.
-6. **Should a table have to begin near 100%?** Settled: it has to begin above 1, which rules out
-   fractions. One that's already saved applies until it's replaced.
-7. **Should the council confirm a new map?** It doesn't. A map that swaps two streams' names moves a
-   cap to other land, and a smaller grid stops counting the fires that fall outside it. Ecologists
-   are trusted with both, and neither the old map nor the old tables are kept.
-8. **May two harvests be approved for the same cells in the same year?** They may, and neither
-   forester is told of the other. The second could be refused.
-9. **Should a fire that runs off the grid be recorded in part?** It's refused whole, and has to be
-   sent again without those cells.
-10. **Should one account's work be limited?** Settled: no account is limited. If there are too many
-    plans to project, `?status=planned` is the way back (README.md, Sizes).
+
+Questions 6 to 10 are settled, below.
+
 11. **Must a withdrawal work on a small server whose memory is full?** It rewrites the plan's cells,
     so with under 4 GB the largest may need a restart with more memory (README.md, Sizes). Saving
     withdrawals apart from the cells would lessen that, but changes the stored data.
+
+### Settled by the owner
+6. **A table has to begin above 1,** which rules out fractions. One that's already saved applies
+   until it's replaced.
+7. **Ecologists are trusted with the map,** and the council doesn't confirm it.
+8. **Two plans may share cells in one year.** Neighboring stands share their edge cells, and
+   counting both errs toward the stream.
+9. **A fire that runs off the grid is refused whole,** since its cells may belong to another grid.
+   The refusal names a cell.
+10. **No account is limited.** If there are too many plans to project, `?status=planned` is the way
+    back (README.md, Sizes).
 
 ## Rules that must always hold
 1. No harvest or road is approved unless every capped basin downstream of it stays within its cap,

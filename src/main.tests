@@ -150,6 +150,23 @@ test "a fire is recorded with each of its cells once, even one that feeds no str
   })
 }
 
+test "a fire that runs off the grid is refused whole, and the refusal names a cell" {
+  with_server(() => {
+    forester = department().forester
+    refused = forester.post("/fires", at(2027, "[0,4],[0,5]"))
+    expect refused.status() == 400 and refused.text_at("message").contains("[0,5]")
+    expect forester.get("/disturbances").int_at("disturbances.size") == 0
+  })
+}
+
+test "two plans may share a cell in one year" {
+  with_server(() => {
+    forester = capped_department().forester
+    expect forester.post("/proposals", at(2028, "[1,0],[1,1]")).status() == 201
+    expect forester.post("/proposals", at(2028, "[1,1],[1,2]")).status() == 201
+  })
+}
+
 test "only an ecologist records past work, and the list comes in pages" {
   with_server(() => {
     Department { ecologist, forester, .. } = department()
