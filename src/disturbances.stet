@@ -161,7 +161,7 @@ fn Entry.of(id: Str, disturbance: Disturbance, status: Status, hold: Hold? = non
 
 fn entry(id: Str, disturbance: Disturbance, holds: Holds) -> Entry {
   // Work that counts has to be in the forest, or `Holds` might not have looked as far as its year.
-  claim result.id == id and result.status is not :planned
+  claim result.id == id
   claim if disturbance.withdrawn is not none
       or holds.forest.footprints.has(disturbance.footprint()) {
     result.is_true_of(disturbance, holds.forest, holds.this_year)
@@ -179,7 +179,6 @@ Entries is Json { writes_null = true }
 fn Filter.entry(self, id: Str, disturbance: Disturbance, holds: Holds) -> Entry? {
   claim if result is some(shown) {
     shown.id == id
-      and shown.status is not :planned
       and (@status is none or @status == shown.status)
       and if disturbance.withdrawn is not none
           or holds.forest.footprints.has(disturbance.footprint()) {
@@ -260,7 +259,6 @@ fn Filter.page(
   claim every shown in result.disturbances {
     rows.row(shown.id) is some(row)
       and shown.is_true_of(row, holds.forest, holds.this_year)
-      and shown.status is not :planned
       and (@status is none or @status == shown.status)
   }
 
