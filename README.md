@@ -43,8 +43,8 @@ call $fay POST /proposals '{"year":2050, "cells":[[0,0],[0,1]]}'
 
 ### Backups
 **A data folder whose journal has been cut short can start without a warning, and without its last
-approvals.** Their room would then be given out again. That happens if the folder has no `state.end`,
-which only a clean stop leaves, so don't copy the folder of a running server.
+approvals.** Their room would then be given out again. That happens if the folder has no
+`state.end`, which only a clean stop leaves, so don't copy the folder of a running server.
 
 1. Stop the server with SIGTERM, and wait for it to exit with 0.
 2. Copy the whole folder, as by `cp -a data backup`, and check that the copy has `state.end`.
@@ -52,9 +52,10 @@ which only a clean stop leaves, so don't copy the folder of a running server.
    protected areas' reasons.
 
 To restore it, stop the server, move its folder aside, copy the whole backup into its place, and
-start the server. If that copy has been cut short, the server says so and exits with 4. Copy it again
-or use an older backup, and don't remove `state.end`. Whatever was saved after the backup is lost,
-including changes to caps, protected areas and accounts, so enter those again before new proposals.
+start the server. If that copy has been cut short, the server says so and exits with 4. Copy it
+again or use an older backup, and don't remove `state.end`. Whatever was saved after the backup is
+lost, including approvals and changes to caps, protected areas and accounts. Enter those again
+before any new proposal.
 
 ## Routes
 A cell is `[row, column]`, counted from 0, and areas are in cells. "Staff" are the council,
@@ -173,8 +174,9 @@ These are only tested:
 - That the year changes at midnight UTC.
 - That every map that makes sense is accepted and reads back, and that each stream can be capped.
 - The exact `open_percent` of a basin. It's proved to be over the cap just when the basin is.
-- That a list leaves out no row that was asked for, so that every plan can be found, and that the order and the pages of the
-  list of areas don't depend on a reason. Each row of that list is proved not to.
+- That a list leaves out no row that was asked for, so that every plan can be found.
+- That the order and the pages of the list of areas don't depend on a reason. Each row of that list
+  is proved not to.
 - That each route refuses the wrong roles, in words that don't depend on a reason.
 - That approvals outlast crashes, and that proposals at the same moment can't share the same room.
 - That a backup can be restored, and that tables which were saved in fractions still load.
