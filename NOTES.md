@@ -13,13 +13,9 @@ protects the stream was chosen.
 4. **Is a stream with no cap unlimited?** It is, so the council should set its caps before
    foresters start.
 5. **What happens to approved work after a fire, a lower cap or a new protected area?** It keeps its
-   room and is shown as on hold. People decide what to withdraw.
+   room and is shown as on hold. People decide what to revise or withdraw.
 
-Questions 6 to 10 are settled, below.
-
-11. **Must a withdrawal work on a small server whose memory is full?** It rewrites the plan's cells,
-    so with under 4 GB the largest may need a restart with more memory (README.md, Sizes). Saving
-    withdrawals apart from the cells would lessen that, but changes the stored data.
+Questions 6 to 11 are settled, below.
 
 ### Settled by the owner
 6. **A table has to begin above 1,** which rules out fractions. One that's already saved applies
@@ -31,6 +27,7 @@ Questions 6 to 10 are settled, below.
    The refusal names a cell.
 10. **No account is limited.** If there are too many plans to project, `?status=planned` is the way
     back (README.md, Sizes).
+11. **The largest grid may need 4 GB,** since a withdrawal rewrites the plan's cells.
 
 ## Rules that must always hold
 1. No harvest or road is approved unless every capped basin downstream of it stays within its cap,
@@ -47,7 +44,11 @@ Questions 6 to 10 are settled, below.
    within every cap downstream in its year and every later one.
 9. A table that's written in fractions is never accepted.
 10. However much is on record, every plan that still stands can be found, and withdrawn by a role
-    that may withdraw it.
+    that may withdraw it. On the largest grid, that takes a server with 4 GB.
+11. A revision happens whole or not at all. If it's refused, every plan keeps its room. If it's
+    accepted, each new version is `approved`, and no plan that was `approved` goes on hold.
+12. If nothing has changed meanwhile, suggested changes are accepted, and leave on hold just the
+    plans that the suggestion named.
 
 ## Other rules that a user would notice
 - All cells have the same area, and a basin is only the land that's on the grid.
@@ -61,6 +62,13 @@ Questions 6 to 10 are settled, below.
   unless it's withdrawn.
 - A forester may withdraw anyone's plan until its year begins. After that the ground may really be
   open, so only an ecologist may, and the same goes for a fire or past work.
+- A revision with several faults is refused for the role first, then for the form of any change or
+  an id that's named twice, and then for the first change that can't be made. As on other routes, a
+  body that can't be read gets 400 before any of those.
+- A null in a change isn't the same as leaving the field out, and gets 400.
+- A new version may have the year and the cells of the old one, or be moved to an earlier year. The
+  cells that it keeps have to feed a stream, just as new ones do.
+- A revision's forester is recorded as withdrawing each old version and proposing each new one.
 - Fires and past work may be of this year or earlier, and are recorded whatever the caps and the
   protected areas say.
 - Proposed cells have to feed a stream. Other cells only have to be inside the grid.
