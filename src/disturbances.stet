@@ -9,6 +9,7 @@ import ./access
 import ./drainage { Cell }
 import ./forest { Forest }
 import ./holds { Hold, Holds, hold_due }
+import ./proposals { RoomView }
 import ./records { Disturbance, Recorded, SentCells, Signature, Wanted }
 import ./regrowth { Kind, Mark, Year }
 import ./roles { Role }
@@ -101,7 +102,7 @@ fn save_withdrawal(edit state: State, edit tx: Tx, id: Str) -> Response {
 // `planned` is either of the first two, and is only shown in the list that asks for it.
 pub type Status = approved | on_hold | planned | past | observed | withdrawn
 
-// A list leaves out `cells`.
+// A list leaves out `cells` and `basins`. Only work that's approved or on hold has `basins`.
 pub data Entry is Json {
   id: Text,
   kind: Kind,
@@ -112,6 +113,7 @@ pub data Entry is Json {
   withdrawn: Signature?,
   cell_count: Int,
   cells: List<Cell>? = none,
+  basins: List<RoomView>? = none,
 }
 
 // Whether an entry shows how this disturbance really stands.
@@ -287,6 +289,15 @@ pub fn full_entry(state: State, this_year: Year, id: Str) -> Entry {
     fails
   }
 
+  claim if succeeds and state.disturbances.row(id) is some(row) {
+    if result.status is :approved | :on_hold {
+      result.basins is some(shown)
+        and proposals.show_rooms(shown, state.forest().rooms_left(row.mark, row.cells.value))
+    } else {
+      result.basins is none
+    }
+  }
+
   claim if succeeds and result.status is :past | :observed | :withdrawn { Forest.land never called }
 
   disturbance = error.found(state.disturbances.get(id))
@@ -296,5 +307,9 @@ pub fn full_entry(state: State, this_year: Year, id: Str) -> Entry {
   }
 
   forest = state.forest()
-  Entry { ..entry(id, disturbance, Holds.of(forest, this_year)), cells: disturbance.cells.value }
+  Entry {
+    ..entry(id, disturbance, Holds.of(forest, this_year)),
+    cells: disturbance.cells.value,
+    basins: proposals.room_views(forest.rooms_left(disturbance.mark, disturbance.cells.value)),
+  }
 }

@@ -155,6 +155,15 @@ fn has_between(sorted: [Size], first: Size, end: Size) -> Bool {
   sorted.get(sorted.partition_point(each => each < first)) is some(lowest) and lowest < end
 }
 
+// Returns the room under each cap downstream of work that's on record, from its year on.
+pub fn Forest.rooms_left(self, work: Mark, cells: [Cell]) -> List<Room> {
+  claim @are_caps_below(result.map(room => room.cap), cells)
+  claim every room in result { @is_true_room(work, [], room) }
+
+  // No cells are proposed, or the work would count twice.
+  caps.rooms(@land([], work.year), @caps_below(cells), work)
+}
+
 // `first_year` is the first later one that fits, or none if there's none up to the planning limit.
 pub type Verdict = fits | over_cap(first_year: Year?) | protected(cells: List<Cell>)
 

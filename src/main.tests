@@ -765,3 +765,69 @@ test "a plan is listed as `planned` until its year has ended" {
     expect listed(contractor.get("/disturbances?status=past")) == ["{ending} past -"]
   })
 }
+
+// This has README.md's map and tables, with River capped at 30%, so three cells may be open.
+fn replanning_department() -> Department {
+  people = readme_department()
+  expect people.council.put("/caps/River", `{"percent":30}`).status() == 204
+  people
+}
+
+fn plan_for(forester: TestClient, year: Int, cells: Str) -> Text {
+  forester.post("/proposals", at(year, cells)).text_at("id")
+}
+
+// Plans A, B and C, and a fire that puts A and B on hold.
+data Burned { a: Text, b: Text, c: Text, fire: Text }
+
+fn plan_and_burn(forester: TestClient) -> Burned {
+  Burned {
+    a: plan_for(forester, 2028, "[1,0],[1,1]"),
+    b: plan_for(forester, 2028, "[1,2]"),
+    c: plan_for(forester, 2032, "[1,3],[1,4]"),
+    fire: forester.post("/fires", at(2027, "[0,0],[0,1]")).text_at("id"),
+  }
+}
+
+// Returns the `basins` of a reply that has River alone.
+fn river_room(year: Int, cells: Int) -> Text {
+  `[{"stream":"River","cap_percent":30.00,`
+    + "\"tightest_year\":{year},\"room_cells\":{cells}.0000}]"
+}
+
+test "a plan shows the room in its basins as things stand, and lists and other records don't" {
+  with_server(() => {
+    Department { forester, contractor, .. } = replanning_department()
+    Burned { a, b, c, fire } = plan_and_burn(forester)
+
+    (held, clear) = (contractor.get("/disturbances/{a}"), contractor.get("/disturbances/{c}"))
+    expect held.text_at("status") == "on_hold" and held.json_at("basins") == river_room(2028, -2)
+    expect clear.text_at("status") == "approved" and clear.json_at("basins") == river_room(2032, 1)
+
+    expect forester.post("/disturbances/{b}/withdraw", "").status() == 204
+    for rest in ["/{fire}", "/{b}", "", "?status=on_hold", "?status=planned"] {
+      reply = contractor.get("/disturbances{rest}")
+      expect reply.status() == 200 and not reply.contains("basins")
+    }
+
+    move_clock(day * 365 * 2)
+    past = log_in("con").get("/disturbances/{a}")
+    expect past.text_at("status") == "past" and not past.contains("basins")
+  })
+}
+
+test "a plan's basins are a check's, and only those that its cells still drain into" {
+  with_server(() => {
+    Department { ecologist, forester, .. } = capped_department()
+    checked = forester.post("/checks", at(2030, "[0,1],[1,0]"))
+    path = "/disturbances/{plan_for(forester, 2030, "[0,1],[1,0]")}"
+    expect forester.get(path).json_at("basins") == checked.json_at("basins")
+    expect forester.get("/disturbances/{plan_for(forester, 2030, "[2,0]")}").json_at("basins")
+      == "[]"
+
+    expect ecologist.put("/map", map.replace("[2,2,2,2,2]", "[2,null,2,2,2]")).status() == 204
+    off_map = forester.get(path)
+    expect off_map.text_at("hold") == "off_map" and off_map.int_at("basins.size") == 1
+    expect off_map.json_at("basins.0.room_cells") == "1.7000"
+  })
+}

@@ -1,5 +1,6 @@
 // Compares the service's answers with a slow model, which is written from SPEC.md and NOTES.md. It
 // goes cell by cell and year by year, and calls none of the code that it checks.
+import ./caps { Room }
 import ./drainage { Cell, Drainage, Stream, StreamGrid }
 import ./forest { Verdict }
 import ./holds { Hold, Holds }
@@ -163,16 +164,18 @@ fn as_percent(parts: Int) -> Percent {
   Percent.of(Hundredths.units(parts)) else panic("it's from 0 to 100")
 }
 
+fn by_stream(rooms: [Room]) -> List<(Text, Int, Int)> {
+  rooms.map<(Text, Int, Int)>(room => (room.cap.basin.stream.name, room.parts, room.tightest_year))
+    .sorted()
+}
+
 fn Model.propose(edit self, edit state: State, work: Event) {
   if work.places.any(place => @feeds(place) is none) { return }  // The route refuses these.
   mark = Mark { kind: work.kind, year: work.year }
   answer = state.approve_if_it_fits(work.id, mark, cells_at(work.places), last_year, signed())
   expect answer.verdict == @verdict(work)
 
-  rooms = answer.rooms.map<(Text, Int, Int)>(
-    room => (room.cap.basin.stream.name, room.parts, room.tightest_year)
-  )
-  expect rooms.sorted() == @rooms(@events + [work], work)
+  expect by_stream(answer.rooms) == @rooms(@events + [work], work)
   if answer.verdict is :fits { @events.push(work) }
 }
 
@@ -247,6 +250,10 @@ test "verdicts, rooms and holds agree with the model" (
     for event in model.events {
       if event.is_approved {
         expect holds.on(event.year, cells_at(event.places)) == model.hold(event)
+
+        mark = Mark { kind: event.kind, year: event.year }
+        expect by_stream(forest.rooms_left(mark, cells_at(event.places)))
+          == model.rooms(model.events, event)
       }
     }
   }

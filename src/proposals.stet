@@ -6,6 +6,7 @@ import server/saved_state { Tx }
 import server/verbs { Verbs }
 import ./access
 import ./basins { Cells }
+import ./caps { Room }
 import ./drainage { Cell }
 import ./forest { Answer }
 import ./records { SentCells }
@@ -130,6 +131,27 @@ pub data RoomView is Json {
   room_cells: Cells,
 }
 
+// Whether these views say all that the rooms do, in the same order.
+pub spec fn show_rooms(views: [RoomView], rooms: [Room]) -> Bool {
+  views.size == rooms.size and every at, room in rooms {
+    views[at].stream == room.cap.basin.stream.name
+      and views[at].cap_percent == room.cap.percent
+      and views[at].tightest_year == room.tightest_year
+      and views[at].room_cells.units == room.parts
+  }
+}
+
+pub fn room_views(rooms: [Room]) -> List<RoomView> {
+  claim show_rooms(result, rooms)
+
+  rooms.map(room => RoomView {
+    stream: room.cap.basin.stream.name,
+    cap_percent: room.cap.percent,
+    tightest_year: room.tightest_year,
+    room_cells: Cells.units(room.parts),
+  })
+}
+
 // `id` is there once the work is approved, and `error` if it's refused, as in any other refusal.
 // `first_year` is always there, and is null if no year fits.
 pub data AnswerView is Json {
@@ -143,31 +165,18 @@ pub data AnswerView is Json {
 
 // Whether this reply says all that the answer does, for work that was proposed for `year`.
 spec fn AnswerView.shows(self, answer: Answer, year: Year) -> Bool {
-  @basins.size == answer.rooms.size
-    and (every at, room in answer.rooms {
-      @basins[at].stream == room.cap.basin.stream.name
-        and @basins[at].cap_percent == room.cap.percent
-        and @basins[at].tightest_year == room.tightest_year
-        and @basins[at].room_cells.units == room.parts
-    })
-    and match answer.verdict {
-      :fits => @verdict == "fits" and @first_year == some(year)
-      :over_cap(first_year) => @verdict == "over_cap" and @first_year == some(first_year)
-      :protected(cells) =>
-        @verdict == "protected" and @first_year is some(none) and @protected_cells == cells
-    }
+  show_rooms(@basins, answer.rooms) and match answer.verdict {
+    :fits => @verdict == "fits" and @first_year == some(year)
+    :over_cap(first_year) => @verdict == "over_cap" and @first_year == some(first_year)
+    :protected(cells) =>
+      @verdict == "protected" and @first_year is some(none) and @protected_cells == cells
+  }
 }
 
 fn view(answer: Answer, year: Year) -> AnswerView {
   claim result.shows(answer, year) and result.id is none and result.error is none
 
-  basins = answer.rooms.map(room => RoomView {
-    stream: room.cap.basin.stream.name,
-    cap_percent: room.cap.percent,
-    tightest_year: room.tightest_year,
-    room_cells: Cells.units(room.parts),
-  })
-
+  basins = room_views(answer.rooms)
   match answer.verdict {
     :fits => AnswerView { verdict: "fits", first_year: some(year), basins }
     :over_cap(first_year) => AnswerView {
