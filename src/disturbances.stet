@@ -88,14 +88,20 @@ fn save_withdrawal(edit state: State, edit tx: Tx, id: Str) -> Response {
   // This is the way back when the records are too many to project.
   claim never uses State.forest
 
+  _ = withdrawable(state, tx.role, tx.now, id)
+  state.withdraw(id, records.signature(tx))
+  http.empty(204)
+}
+
+// Returns the disturbance, or fails unless someone of this rank may withdraw it now.
+pub fn withdrawable(state: State, rank: Int, now: Moment, id: Str) -> Disturbance {
   disturbance = error.found(state.disturbances.get(id))
-  access.permit(tx.role, disturbance.action_to_withdraw(tx.now))
+  access.permit(rank, disturbance.action_to_withdraw(now))
   if disturbance.withdrawn is not none {
     fail error.conflict("it's already withdrawn", code: "withdrawn")
   }
 
-  state.withdraw(id, records.signature(tx))
-  http.empty(204)
+  disturbance
 }
 
 // Only work that is `approved` may go ahead. Once its year is over it's `past`, and counts as done.
@@ -111,6 +117,8 @@ pub data Entry is Json {
   hold: Hold?,
   recorded: Signature,
   withdrawn: Signature?,
+  replaces: Text?,
+  replaced_by: Text?,
   cell_count: Int,
   cells: List<Cell>? = none,
   basins: List<RoomView>? = none,
@@ -122,6 +130,7 @@ spec fn Entry.is_true_of(self, disturbance: Disturbance, forest: Forest, this_ye
   is_planned = withdrawn is none and basis is :approved and mark.year >= this_year
   hold = if is_planned { hold_due(forest, mark.year, cells.value) } else { none }
   (@kind, @year, @cell_count) == (mark.kind, mark.year, cells.size)
+    and (@replaces, @replaced_by) == (disturbance.replaces, disturbance.replaced_by)
     and @hold == (if @status is :planned { none } else { hold })
     and match @status {
       :approved => is_planned and hold is none
@@ -148,7 +157,7 @@ fn standing(disturbance: Disturbance, holds: Holds) -> (Status, Hold?) {
 }
 
 fn Entry.of(id: Str, disturbance: Disturbance, status: Status, hold: Hold? = none) -> Entry {
-  Disturbance { mark, cells, recorded, withdrawn, .. } = disturbance
+  Disturbance { mark, cells, recorded, withdrawn, replaces, replaced_by, .. } = disturbance
   Entry {
     id,
     kind: mark.kind,
@@ -157,6 +166,8 @@ fn Entry.of(id: Str, disturbance: Disturbance, status: Status, hold: Hold? = non
     hold,
     recorded,
     withdrawn,
+    replaces,
+    replaced_by,
     cell_count: cells.size,
   }
 }

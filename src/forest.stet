@@ -164,6 +164,22 @@ pub fn Forest.rooms_left(self, work: Mark, cells: [Cell]) -> List<Room> {
   caps.rooms(@land([], work.year), @caps_below(cells), work)
 }
 
+// Returns the first year, from the work's own to `last_year`, in which it would fit the caps.
+pub fn Forest.first_year_under_caps(self, work: Mark, cells: [Cell], last_year: Year) -> Year? {
+  require work.year <= last_year
+
+  (land, below) = (@land(cells, work.year), @caps_below(cells))
+  caps.first_year_that_fits(land, below, work.kind, work.year, last_year)
+}
+
+// Counts the work from now on, if it could be approved. This takes less time than `judge`.
+pub fn Forest.add_if_allowed(edit self, work: Footprint) -> Bool {
+  is_allowed = not work.cells.any(cell => @protected.has(cell))
+    and @first_year_under_caps(work.mark, work.cells.value, work.mark.year) is not none
+  if is_allowed { @footprints.push(work) }
+  is_allowed
+}
+
 // `first_year` is the first later one that fits, or none if there's none up to the planning limit.
 pub type Verdict = fits | over_cap(first_year: Year?) | protected(cells: List<Cell>)
 

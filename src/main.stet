@@ -32,6 +32,7 @@ import ./harm
 import ./privacy
 import ./proposals
 import ./protection
+import ./revisions
 import ./roles { Role }
 import ./state { database }
 import ./survey
@@ -52,6 +53,7 @@ fn add_routes(edit router: http.Router<Text>) {
     disturbances.add_routes(edit group)
     proposals.add_routes(edit group)
     protection.add_routes(edit group)
+    revisions.add_routes(edit group)
   })
 
   router.health("/healthz", () => true)

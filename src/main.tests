@@ -551,6 +551,8 @@ fn set_up_colleagues(name: Str) -> Customer {
   _ = forester.post("/proposals", at(2030, "[0,0]"))
   plan = forester.post("/proposals", at(2031, "[2,1]")).text_at("id")
   _ = forester.post("/disturbances/{plan}/withdraw", "")
+  (moving, going) = (plan_for(forester, 2032, "[2,2]"), plan_for(forester, 2033, "[2,3]"))
+  _ = revise(forester, [changed(moving, `"year":2034,"cells":[[2,1]]`), withdrawal(going)])
 
   // Each role is refused every write but these, including any that's added later.
   writes_except = "POST PUT DELETE /* except /checks /join /login /logout /password"
@@ -560,7 +562,7 @@ fn set_up_colleagues(name: Str) -> Customer {
       (admin, "{writes_except} /people/*"),
       (council, "{writes_except} /caps/* /protected-areas/* /fires"),
       (ecologist, "{writes_except} /map /regrowth /history /fires /disturbances/:id/withdraw"),
-      (forester, "{writes_except} /proposals /fires /disturbances/:id/withdraw"),
+      (forester, "{writes_except} /proposals /revisions /fires /disturbances/:id/withdraw"),
       (contractor, writes_except),
       (contractor, "GET /people"),
       (former, "/* except /join /login /healthz"),
@@ -829,5 +831,150 @@ test "a plan's basins are a check's, and only those that its cells still drain i
     off_map = forester.get(path)
     expect off_map.text_at("hold") == "off_map" and off_map.int_at("basins.size") == 1
     expect off_map.json_at("basins.0.room_cells") == "1.7000"
+  })
+}
+
+// Returns one of a revision's changes. `rest` is the inside of a JSON object.
+fn changed(id: Str, rest: Str) -> Text { "\{\"id\":\"{id}\",{rest}}" }
+
+fn moved(id: Str, year: Int) -> Text { changed(id, "\"year\":{year}") }
+
+fn withdrawal(id: Str) -> Text { changed(id, `"withdraw":true`) }
+
+fn revise(forester: TestClient, changes: [Text]) -> Reply {
+  forester.post("/revisions", "\{\"changes\":[{changes.join(",")}]}")
+}
+
+test "a revision is refused whole for the first version that doesn't fit, counting those before" {
+  with_server(() => {
+    forester = replanning_department().forester
+    Burned { a, b, .. } = plan_and_burn(forester)
+    before = forester.get("/disturbances").body
+
+    refused = revise(forester, [moved(b, 2029), moved(a, 2029)])
+    expect refused.status() == 409
+    expect refused.body
+      == "\{\"error\":\"over_cap\",\"plan\":\"{a}\",\"verdict\":\"over_cap\",\"first_year\":2030,"
+        + "\"basins\":{river_room(2029, -1)}}"
+    expect forester.get("/disturbances").body == before
+  })
+}
+
+test "plans can trade years together, and a new version keeps what its change leaves out" {
+  with_server(() => {
+    forester = replanning_department().forester
+    d = plan_for(forester, 2037, "[1,0],[1,1],[1,2]")
+    e = plan_for(forester, 2047, "[0,0],[0,1],[0,2]")
+    alone = revise(forester, [moved(d, 2047)])
+    expect alone.status() == 409 and alone.int_at("first_year") == 2050
+    expect alone.json_at("basins") == river_room(2047, -3)
+
+    traded = revise(forester, [moved(d, 2047), moved(e, 2037)])
+    expect traded.status() == 201
+    expect (traded.text_at("changes.0.id"), traded.text_at("changes.1.id")) == (d, e)
+    (d2, e2) = (traded.text_at("changes.0.replaced_by"), traded.text_at("changes.1.replaced_by"))
+    expect forester.get("/disturbances/{d2}").json_at("cells") == "[[1,0],[1,1],[1,2]]"
+
+    smaller = revise(forester, [changed(d2, `"cells":[[1,1],[1,0],[1,1]]`)])
+    d3 = smaller.text_at("changes.0.replaced_by")
+    newest = forester.get("/disturbances/{d3}")
+    expect smaller.status() == 201 and newest.int_at("year") == 2047
+    expect newest.json_at("cells") == "[[1,0],[1,1]]"
+    expect newest.json_at("basins") == river_room(2047, 1)
+
+    between = forester.get("/disturbances/{d2}")
+    expect (between.text_at("replaces"), between.text_at("replaced_by")) == (d, d3)
+    expect listed(forester.get("/disturbances"))
+      == [d, e, d2].map(id => "{id} withdrawn -") + [e2, d3].map(id => "{id} approved -")
+  })
+}
+
+test "a road is still a road once it's revised, and the reviser signs both versions" {
+  with_server(() => {
+    planner = replanning_department().forester
+    road = planner.post("/proposals", kind_at("road", 2030, "[0,0]")).text_at("id")
+    new = revise(joined("flo", :forester), [moved(road, 2027)]).text_at("changes.0.replaced_by")
+
+    rows = planner.get("/disturbances")
+    expect rows.text_at("disturbances.0.recorded.by") == "fay"
+    expect rows.text_at("disturbances.0.withdrawn.by") == "flo"
+    expect rows.text_at("disturbances.1.recorded.by") == "flo"
+    expect (rows.text_at("disturbances.1.id"), rows.text_at("disturbances.1.kind")) == (new, "road")
+  })
+}
+
+// Plans F, G and H, which the council has put on hold.
+data Halted { f: Text, g: Text, h: Text }
+
+fn plan_and_halt(people: Department) -> Halted {
+  Department { council, forester, .. } = people
+  plans = Halted {
+    f: plan_for(forester, 2027, "[1,0]"),
+    g: plan_for(forester, 2037, "[1,1]"),
+    h: plan_for(forester, 2047, "[1,2],[1,3]"),
+  }
+
+  expect protect(council, "[1,1]", "camas").status() == 201
+  expect council.put("/caps/River", `{"percent":10}`).status() == 204
+  expect forester.get("/disturbances?status=on_hold").int_at("disturbances.size") == 3
+  plans
+}
+
+test "every change is checked before any is judged, and a refusal saves nothing" {
+  with_server(() => {
+    people = replanning_department()
+    Department { ecologist, forester, .. } = people
+    Halted { f, g, h } = plan_and_halt(people)
+    fire = forester.post("/fires", at(2027, "[0,0]")).text_at("id")
+    before = forester.get("/disturbances").body
+
+    for id in [f, fire, "unknown"] {
+      (refused, alone) =
+        (revise(forester, [moved(id, 2032)]), forester.post("/disturbances/{id}/withdraw", ""))
+      expect refused.status() == if id == "unknown" { 404 } else { 403 }
+      expect refused.text_at("error") == alone.text_at("error")
+    }
+
+    expect revise(ecologist, [withdrawal(h)]).status() == 403
+    expect revise(ecologist, [withdrawal(f)]).status() == 403
+    protected = revise(forester, [moved(g, 2038)])
+    expect protected.status() == 409 and protected.text_at("verdict") == "protected"
+    expect protected.text_at("plan") == g and protected.json_at("protected_cells") == "[[1,1]]"
+    expect revise(forester, [moved(g, 2038), moved("unknown", 2038)]).status() == 404
+    expect revise(forester, [moved(g, 2038), moved(h, 2026)]).text_at("error") == "bad_year"
+
+    expect revise(forester, []).status() == 400
+    expect revise(forester, [moved(h, 2050), withdrawal(h)]).status() == 400
+    expect revise(forester, ["\{\"id\":\"{h}\"}"]).status() == 400
+    for rest in [
+      `"withdraw":false`,
+      `"withdraw":false,"year":2050`,
+      `"withdraw":true,"year":2050`,
+      `"withdraw":true,"cells":[[0,4]]`,
+      `"year":2128`,
+      `"cells":[[2,0]]`,
+      `"cells":[]`,
+      `"year":null,"cells":[[0,4]]`,
+      `"kind":"road","year":2050`,
+    ] {
+      expect revise(forester, [changed(h, rest)]).status() == 400
+    }
+
+    expect forester.get("/disturbances").body == before
+
+    accepted = revise(forester, [changed(g, `"cells":[[0,4]]`), withdrawal(h)])
+    expect accepted.status() == 201 and accepted.json_at("changes.1") == "\{\"id\":\"{h}\"}"
+    gone = forester.get("/disturbances/{h}")
+    expect gone.text_at("status") == "withdrawn" and not gone.contains("replaced_by")
+  })
+}
+
+test "a plan that's off the map can't keep its cells, but can be given others" {
+  with_server(() => {
+    Department { ecologist, forester, .. } = capped_department()
+    plan = plan_for(forester, 2030, "[0,1]")
+    expect ecologist.put("/map", map.replace("[2,2,2,2,2]", "[2,null,2,2,2]")).status() == 204
+    expect revise(forester, [moved(plan, 2031)]).text_at("error") == "off_map"
+    expect revise(forester, [changed(plan, `"cells":[[0,2]]`)]).status() == 201
   })
 }

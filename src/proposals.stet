@@ -42,15 +42,23 @@ fn Proposal.validate(self, state: State, now: Moment) -> Year {
   claim succeeds == @can_be_judged(state, now)
   claim if succeeds { result == records.year_of(now) + 100 }
 
+  check_can_be_judged(state, now, @year, @cells)
+  planning_limit(records.year_of(now))
+}
+
+pub fn planning_limit(this_year: Year) -> Year {
+  Year.of(this_year + planning_years) else panic("the clock is before the year 9900")
+}
+
+pub fn check_can_be_judged(state: State, now: Moment, year: Year, cells: [Cell]) {
   this_year = records.year_of(now)
-  last_year = Year.of(this_year + planning_years) else panic("the clock is before the year 9900")
+  last_year = planning_limit(this_year)
   error.check(
-    this_year <= @year <= last_year,
+    this_year <= year <= last_year,
     "the year must be from {this_year} to {last_year}",
     code: "bad_year",
   )
-  state.drainage().check_in_watersheds(@cells)
-  last_year
+  state.drainage().check_in_watersheds(cells)
 }
 
 fn check_proposal(_: SignedIn<Text>, request: Request, proposal: Proposal) -> AnswerView {
@@ -153,10 +161,12 @@ pub fn room_views(rooms: [Room]) -> List<RoomView> {
 }
 
 // `id` is there once the work is approved, and `error` if it's refused, as in any other refusal.
-// `first_year` is always there, and is null if no year fits.
+// `first_year` is always there, and is null if no year fits. `plan` is the one for which a revision
+// is refused.
 pub data AnswerView is Json {
   id: Text? = none,
   error: Text? = none,
+  plan: Text? = none,
   verdict: Text,
   first_year: Year??,
   protected_cells: List<Cell>? = none,
@@ -173,7 +183,7 @@ spec fn AnswerView.shows(self, answer: Answer, year: Year) -> Bool {
   }
 }
 
-fn view(answer: Answer, year: Year) -> AnswerView {
+pub fn view(answer: Answer, year: Year) -> AnswerView {
   claim result.shows(answer, year) and result.id is none and result.error is none
 
   basins = room_views(answer.rooms)

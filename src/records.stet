@@ -24,13 +24,16 @@ pub fn year_of(now: Moment) -> Year {
 // Work is approved before it's done. What's observed has already happened, whatever the caps say.
 pub type Basis = approved | observed
 
-// A withdrawn disturbance no longer counts, but stays on record.
+// A withdrawn disturbance no longer counts, but stays on record. `replaces` and `replaced_by` have
+// the ids of the versions before and after it, if it's a plan that was revised.
 pub data Disturbance {
   mark: Mark,
   cells: Frozen<List<Cell>>,
   basis: Basis,
   recorded: Signature,
   withdrawn: Signature? = none,
+  replaces: Text? = none,
+  replaced_by: Text? = none,
 }
 
 pub fn Disturbance.footprint(self) -> Footprint { Footprint { mark: @mark, cells: @cells } }
@@ -40,6 +43,10 @@ pub fn Disturbance.footprint(self) -> Footprint { Footprint { mark: @mark, cells
 pub fn Disturbance.action_to_withdraw(self, now: Moment) -> Action {
   if @mark.year > year_of(now) { :plan_work } else { :correct_history }
 }
+
+// One part of a revision: the id of a plan to withdraw, and any version that takes its place.
+pub data Replacement { plan: Text, version: Version? }
+pub data Version { id: Text, work: Footprint }
 
 pub type Reason = Text where not it.is_blank() and it.size <= 10_000, "must have 1 to 10,000 bytes"
 

@@ -5,7 +5,7 @@ import server/saved_state { Tx }
 import server/store
 import ./drainage { Cell, Drainage }
 import ./forest { Answer, Forest }
-import ./records { Disturbance, ProtectedArea, Signature }
+import ./records { Disturbance, ProtectedArea, Replacement, Signature }
 import ./regrowth { Mark, Percent, Year }
 import ./roles { Role, rank_may }
 import ./survey { Footprint }
@@ -74,6 +74,13 @@ pub fn State.forest(self) -> Forest {
     caps: @caps.all().to_map(),
     protected: @protected_cells(),
   }
+}
+
+// Returns the forest as it would be if the disturbances with these ids were withdrawn.
+pub fn State.forest_without(self, ids: Set<Text>) -> Forest {
+  rows = @disturbances.all().to_list()
+  counting = rows.filter(((id, row)) => row.withdrawn is none and not ids.has(id))
+  Forest { ..@forest(), footprints: counting.map(((_, row)) => row.footprint()) }
 }
 
 // Every disturbance counts once, unless it's withdrawn.
@@ -168,6 +175,41 @@ pub fn State.approve_if_it_fits(
   answer
 }
 
+// The answer for a plan's new version that doesn't fit in `year`.
+pub data Misfit { plan: Text, year: Year, answer: Answer }
+
+// Takes all of these plans off, and judges their new versions in order. Nothing is saved until the
+// last has been judged, and then only if they all fit. Otherwise it returns the first that doesn't.
+pub fn State.revise_if_it_fits(
+  edit self,
+  replacements: [Replacement],
+  last_year: Year,
+  signed: Signature,
+) -> Misfit? {
+  var forest = @forest_without(Set.of(replacements.map<Text>(each => each.plan)))
+  for replacement in replacements {
+    work = replacement.version?.work else continue
+    if not forest.add_if_allowed(work) {
+      answer = forest.judge(work.mark, work.cells.value, last_year)
+      return Misfit { plan: replacement.plan, year: work.mark.year, answer }
+    }
+  }
+
+  for each in replacements { @withdraw(each.plan, signed, replaced_by: each.version?.id) }
+  for replacement in replacements {
+    version = replacement.version else continue
+    @disturbances.insert(version.id, Disturbance {
+      mark: version.work.mark,
+      cells: version.work.cells,
+      basis: :approved,
+      recorded: signed,
+      replaces: replacement.plan,
+    })
+  }
+
+  none
+}
+
 // Whether this is `was` with one more disturbance that counts, on just these cells.
 pub spec fn State.has_observed(self, was: State, mark: Mark, cells: [Cell]) -> Bool {
   any id: Text {
@@ -196,10 +238,9 @@ pub fn State.add_observed(
   })
 }
 
-pub fn State.withdraw(edit self, id: Str, signature: Signature) {
-  if not @disturbances.update(id, row => row.withdrawn = signature) {
-    panic("there's no such disturbance")
-  }
+pub fn State.withdraw(edit self, id: Str, signature: Signature, replaced_by: Text? = none) {
+  row = @disturbances.get(id) else panic("there's no such disturbance")
+  @disturbances.put(id, Disturbance { ..row, withdrawn: signature, replaced_by })
 }
 
 // Whether this edit only withdraws a disturbance, and someone of this rank may do that.
@@ -214,7 +255,9 @@ fn may_withdraw(rank: Int, now: Moment, was: Disturbance, edited: Disturbance) -
       }
   }
 
-  Disturbance { ..edited, withdrawn: none } == was and rank_may(rank, was.action_to_withdraw(now))
+  edited.withdrawn is not none
+    and Disturbance { ..edited, withdrawn: none, replaced_by: was.replaced_by } == was
+    and rank_may(rank, was.action_to_withdraw(now))
 }
 
 // Whether someone of this rank may put such a disturbance on record now. Work that's dated in the
@@ -227,6 +270,16 @@ fn may_add(rank: Int, now: Moment, added: Disturbance) -> Bool {
     (:observed, :fire) => rank_may(rank, :record_fires) and ahead <= 0
     (:observed, :harvest | :road) => rank_may(rank, :correct_history) and ahead <= 0
   }
+}
+
+// Whether a row that's been added or withdrawn names only versions that name it back.
+fn State.links_back(self, id: Str, was: Disturbance?, row: Disturbance) -> Bool {
+  if was is none and row.replaces is some(earlier) {
+    return row.replaced_by is none and @disturbances.get(earlier)?.replaced_by == id
+  }
+
+  row.replaced_by is none
+    or (row.replaced_by is some(later) and @disturbances.get(later)?.replaces == id)
 }
 
 // Whether any work that a change approves was allowed just before it. The change does nothing else,
@@ -293,6 +346,14 @@ pub State is saved_state.Stored {
       by_right_role,
     )
     proved require kept_records
+
+    // Otherwise half of a revision could be saved.
+    are_linked = disturbances.all_changes(
+      before.disturbances,
+      (id, was, row) => row is some(saved) and after.links_back(id, was, saved),
+    )
+    kept_links = tx.keeps_rule("a plan and its new version name each other", are_linked)
+    proved require kept_links
 
     // These are proved for every route, and never run.
     if not tx.skips_proof {

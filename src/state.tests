@@ -114,3 +114,21 @@ test "foresters withdraw plans, and only ecologists withdraw what may be on the 
     ) == []
   }
 }
+
+test "nobody saves half of a revision" {
+  var before = State {}
+  approve(edit before, 1971)
+  plan = before.disturbances.get("1") else panic("it was approved")
+  version = Disturbance { ..plan, replaces: "1" }
+  expect allowed_roles(before, state => {
+    state.withdraw("1", signed(), replaced_by: "2")
+    state.disturbances.insert("2", version)
+  }) == [:forester]
+
+  expect allowed_roles(before, state => state.withdraw("1", signed(), replaced_by: "2")) == []
+  expect allowed_roles(before, state => state.disturbances.insert("2", version)) == []
+  expect allowed_roles(before, state => {
+    _ = state.disturbances.update("1", row => row.replaced_by = "2")
+    state.disturbances.insert("2", version)
+  }) == []
+}
