@@ -143,7 +143,7 @@ spec fn Entry.is_true_of(self, disturbance: Disturbance, forest: Forest, this_ye
 }
 
 // What the record alone says. Telling whether a plan is approved or on hold takes a projection.
-fn status_on_record(disturbance: Disturbance, this_year: Year) -> Status {
+pub fn status_on_record(disturbance: Disturbance, this_year: Year) -> Status {
   if disturbance.withdrawn is not none { return :withdrawn }
   if disturbance.basis is :observed { return :observed }
   if disturbance.mark.year < this_year { :past } else { :planned }

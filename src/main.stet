@@ -32,6 +32,7 @@ import ./harm
 import ./privacy
 import ./proposals
 import ./protection
+import ./replan
 import ./revisions
 import ./roles { Role }
 import ./state { database }
@@ -53,6 +54,7 @@ fn add_routes(edit router: http.Router<Text>) {
     disturbances.add_routes(edit group)
     proposals.add_routes(edit group)
     protection.add_routes(edit group)
+    replan.add_routes(edit group)
     revisions.add_routes(edit group)
   })
 

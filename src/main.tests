@@ -978,3 +978,81 @@ test "a plan that's off the map can't keep its cells, but can be given others" {
     expect revise(forester, [changed(plan, `"cells":[[0,2]]`)]).status() == 201
   })
 }
+
+fn suggestion(changes: [Text], still_on_hold: [Text]) -> Text {
+  "\{\"changes\":[{changes.join(",")}],\"still_on_hold\":{json.encode(still_on_hold)}}"
+}
+
+test "a suggestion saves nothing, and its changes lift the holds once they're sent" {
+  with_server(() => {
+    Department { forester, contractor, .. } = replanning_department()
+    Burned { a, b, c, fire } = plan_and_burn(forester)
+
+    // B stays in its year, though A was approved first.
+    suggested = contractor.get("/replan")
+    expect suggested.body == suggestion([moved(a, 2030)], [])
+    expect listed(contractor.get("/disturbances?status=on_hold"))
+      == ["{a} on_hold over_cap", "{b} on_hold over_cap"]
+    expect anonymous().get("/replan").status() == 401
+
+    revision = "\{\"changes\":{suggested.json_at("changes")}}"
+    accepted = forester.post("/revisions", revision)
+    expect accepted.status() == 201 and accepted.text_at("changes.0.id") == a
+    a2 = accepted.text_at("changes.0.replaced_by")
+
+    kill()
+    start([])
+    rows = contractor.get("/disturbances")
+    expect listed(rows) == [
+      "{a} withdrawn -",
+      "{b} approved -",
+      "{c} approved -",
+      "{fire} observed -",
+      "{a2} approved -",
+    ]
+    expect rows.text_at("disturbances.0.replaced_by") == a2
+    expect rows.text_at("disturbances.4.replaces") == a
+    expect (rows.int_at("disturbances.4.year"), rows.int_at("disturbances.4.cell_count"))
+      == (2030, 2)
+    expect contractor.get("/disturbances?status=planned").text_at("disturbances.2.replaces") == a
+    expect contractor.get("/replan").body == suggestion([], [])
+
+    again = forester.post("/revisions", revision)
+    expect again.status() == 409 and again.text_at("error") == "withdrawn"
+  })
+}
+
+test "a suggestion withdraws what never fits, and names the plans that it can't help" {
+  with_server(() => {
+    people = replanning_department()
+    Halted { f, g, h } = plan_and_halt(people)
+    expect people.contractor.get("/replan").body == suggestion([withdrawal(h)], [g])
+    expect people.forester.post("/fires", at(2027, "[0,0]")).status() == 201
+    expect people.contractor.get("/replan").body == suggestion([withdrawal(h)], [f, g])
+  })
+}
+
+test "suggested changes are judged afresh, so they're refused if the room has gone" {
+  with_server(() => {
+    forester = replanning_department().forester
+    a = plan_and_burn(forester).a
+    expect forester.get("/replan").body == suggestion([moved(a, 2030)], [])
+    expect log_in("eve").post("/history", kind_at("road", 2027, "[0,3]")).status() == 201
+    expect revise(forester, [moved(a, 2030)]).text_at("error") == "over_cap"
+  })
+}
+
+test "a plan may be put off to the planning limit, and no further" {
+  with_server(() => {
+    Department { council, forester, .. } = replanning_department()
+    plans = ["[0,0]", "[0,1]", "[0,2]"].map(cell => plan_for(forester, 2124, cell))
+    expect council.put("/caps/River", `{"percent":10}`).status() == 204
+    expected = suggestion([moved(plans[1], 2127), withdrawal(plans[2])], [])
+    expect forester.get("/replan").body == expected
+
+    // With the clock set back, the plans themselves are past the limit.
+    move_clock(day * -365 * 5)
+    expect log_in("fay").get("/replan").body
+      == suggestion([withdrawal(plans[1]), withdrawal(plans[2])], [])
+  })
+}

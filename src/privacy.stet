@@ -7,6 +7,7 @@ import ./basins
 import ./disturbances
 import ./proposals
 import ./protection
+import ./replan
 import ./drainage
 import ./regrowth { Year }
 import ./records { ProtectedArea, Reason, Wanted }
@@ -22,6 +23,7 @@ pub type Read =
   | check(Moment, proposals.Proposal)
   | disturbances(Year, Wanted, disturbances.Filter)
   | disturbance(Year, id: Text)
+  | replan(Year)
   | area(id: Text)
   | listed_area(id: Text)
 
@@ -32,6 +34,7 @@ type Reply =
   | answer(proposals.AnswerView)
   | entries(disturbances.Entries)
   | entry(disturbances.Entry)
+  | suggestion(replan.Suggestion)
   | area(protection.AreaView)
   | refusal(error.Error)
 
@@ -44,6 +47,7 @@ fn reply_to(state: State, caller: SignedIn<Text>, asked: Read) -> Reply {
     :disturbances(this_year, wanted, filter) =>
       :entries(disturbances.page_of_entries(state, this_year, wanted, filter))
     :disturbance(this_year, id) => :entry(disturbances.full_entry(state, this_year, id))
+    :replan(this_year) => :suggestion(replan.suggest(state, this_year))
     :area(id) => :area(protection.full_view(state, caller, id))
     :listed_area(id) =>
       :area(protection.view(caller, id, error.found(state.protected_areas.get(id))))
