@@ -1056,3 +1056,39 @@ test "a plan may be put off to the planning limit, and no further" {
       == suggestion([withdrawal(plans[1]), withdrawal(plans[2])], [])
   })
 }
+
+// Each of these would take the last of the room in 2040.
+test "of a revision, a rival one and a proposal at the same moment, only one gets the room" {
+  with_server(() => {
+    forester = replanning_department().forester
+    plans = [plan_for(forester, 2030, "[0,0],[0,1]"), plan_for(forester, 2035, "[0,2],[0,3]")]
+    statuses = simulate(only: [], () => tasks.map_index(4, turn => match turn {
+      3 => forester.post("/proposals", at(2040, "[1,0],[1,1]")).status()
+      else => revise(forester, [moved(plans[turn % 2], 2040)]).status()
+    }))
+
+    expect statuses.sorted() == [201, 409, 409, 409]
+    expect forester.get("/basins?year=2040").json_at("basins.0.room_cells") == "1.0000"
+  })
+}
+
+// This runs with a crash, a power loss or a disk fault at each write and sync in turn.
+test "whatever fails, a revision is saved whole or not at all, and a retry doesn't double it" {
+  set_time_limit(5m)
+  with_server(() => {
+    forester = replanning_department().forester.with_header("idempotency-key", "trade")
+    planner = log_in("fay")
+    d = plan_for(planner, 2037, "[1,0],[1,1],[1,2]")
+    e = plan_for(planner, 2047, "[0,0],[0,1],[0,2]")
+    trade = [moved(d, 2047), moved(e, 2037)]
+    first = simulate(() => revise(forester, trade))
+    saved = listed(planner.get("/disturbances"))
+
+    retry = revise(forester, trade)
+    whole = [d, e].map(id => "{id} withdrawn -")
+      + [0, 1].map(n => "{retry.text_at("changes.{n}.replaced_by")} approved -")
+    expect retry.status() == 201 and listed(planner.get("/disturbances")) == whole
+    expect saved == whole
+      or (first.end is not :status(201) and saved == [d, e].map(id => "{id} approved -"))
+  })
+}
