@@ -4,9 +4,12 @@ import ./caps { Room }
 import ./drainage { Cell, Drainage, Stream, StreamGrid }
 import ./forest { Verdict }
 import ./holds { Hold, Holds }
-import ./records { ProtectedArea, Signature }
+import ./records { ProtectedArea, Replacement, Signature, Version }
 import ./regrowth { Curve, Hundredths, Kind, Mark, Percent, Tables }
+import ./replan
+import ./revisions
 import ./state { State }
+import ./survey { Footprint }
 import ./access
 
 // The world is small, so that things overlap: six streams, a grid of 3 by 4, and ten years.
@@ -53,6 +56,10 @@ type Step =
   | withdraw(Place)
   | harvest(Offset, Place, Few<Place>)
   | road(Offset, Place)
+  | revise(List<Edit>)
+  | replan
+
+type Edit = keep | withdraw | move(Offset) | reshape(Place, Few<Place>)
 
 data Event { id: Text, kind: Kind, year: Int, places: List<Int>, is_approved: Bool }
 
@@ -179,6 +186,109 @@ fn Model.propose(edit self, edit state: State, work: Event) {
   if answer.verdict is :fits { @events.push(work) }
 }
 
+// A plan, and any version that's to take its place.
+data Change { plan: Event, version: Event? }
+
+fn Event.version_in(self, year: Int) -> Event { Event { ..self, id: "{@id}'", year } }
+
+fn Event.footprint(self) -> Footprint {
+  Footprint { mark: Mark { kind: @kind, year: @year }, cells: Frozen.of(cells_at(@places)) }
+}
+
+// Returns the work that was approved, in the order of the list of disturbances.
+fn Model.plans(self) -> List<Event> {
+  @events.filter(event => event.is_approved).sorted_by(event => event.id[..])
+}
+
+// Returns whether the revision was accepted.
+fn Model.revise(edit self, edit state: State, changes: [Change]) -> Bool {
+  saved = state.disturbances.all().to_list()
+  replacements = changes.map(change => Replacement {
+    plan: change.plan.id,
+    version: change.version.map(new => Version { id: new.id, work: new.footprint() }),
+  })
+
+  misfit = state.revise_if_it_fits(replacements, last_year, signed())
+  var revised = copy self
+  revised.events.retain(event => not changes.any(change => change.plan.id == event.id))
+  for change in changes {
+    version = change.version else continue
+    verdict = revised.verdict(version)
+    revised.events.push(version)
+    if verdict is :fits { continue }
+
+    expect misfit?.plan == change.plan.id and misfit?.answer.verdict == verdict
+    expect misfit.map(it => by_stream(it.answer.rooms)) == revised.rooms(revised.events, version)
+    expect state.disturbances.all().to_list() == saved
+    return false
+  }
+
+  // Each new version is approved, and so is each plan that was.
+  expect misfit is none
+  for plan in revised.plans() {
+    if not @events.has(plan) or @hold(plan) is none { expect revised.hold(plan) is none }
+  }
+
+  self = revised
+  true
+}
+
+fn Model.suggestion(self) -> List<Change> {
+  held = @plans().filter(plan => plan.year > this_year and @hold(plan) == Hold.over_cap)
+  var trial = Model { ..self, events: @events.filter(event => not held.has(event)) }
+  var rest = List<Event>(), changes = List<Change>()
+  for plan in held.sorted_by(plan => plan.year) {
+    if trial.verdict(plan) is :fits { trial.events.push(plan) } else { rest.push(plan) }
+  }
+
+  for plan in rest {
+    var version: Event? = none
+    for year in reverse plan.year + 1..=last_year {
+      if trial.verdict(plan.version_in(year)) is :fits { version = plan.version_in(year) }
+    }
+
+    if version is some(found) { trial.events.push(found) }
+    changes.push(Change { plan, version })
+  }
+
+  changes
+}
+
+fn Model.replan(edit self, edit state: State) {
+  (suggested, changes) = (replan.suggest(state, this_year, last_year), @suggestion())
+  expect suggested.changes == changes.map(change => match change.version {
+    some(version) => revisions.Change { id: change.plan.id, year: version.year }
+    none => revisions.Change { id: change.plan.id, withdraw: true }
+  })
+
+  expect @revise(edit state, changes)
+  expect suggested.still_on_hold
+    == @plans().filter(plan => @hold(plan) is not none).map(plan => plan.id)
+}
+
+// Changes those of the first plans that something is drawn for, from the last to the first.
+fn Model.changes_of(self, drawn: [Edit]) -> List<Change> {
+  plans = @plans().filter(plan => plan.year > this_year)
+  var changes = List<Change>()
+  for at, plan in reverse plans.first_items(drawn.size) {
+    version: Event? = match drawn[at] {
+      :keep => continue
+      :withdraw => none
+      :move(ahead) => plan.version_in(this_year + ahead)
+      :reshape(place, more) => Event {
+        ..plan.version_in(plan.year),
+        places: places_of(place, more),
+      }
+    }
+
+    // The route refuses a version that's off the map.
+    if version is some(new) and new.places.any(place => @feeds(place) is none) { continue }
+    changes.push(Change { plan, version })
+  }
+
+  changes
+}
+
 fn Model.take_step(edit self, edit state: State, id: Str, step: Step) {
   match step {
     :remap(layout) => @layout = layout
@@ -207,6 +317,8 @@ fn Model.take_step(edit self, edit state: State, id: Str, step: Step) {
       @events.push(event)
     }
     :withdraw(at) => if at < @events.size { state.withdraw(@events.remove(at).id, signed()) }
+    :revise(drawn) => _ = @revise(edit state, @changes_of(drawn))
+    :replan => @replan(edit state)
     :harvest(ahead, place, more) => {
       places = places_of(place, more)
       @propose(edit state, Event {
@@ -257,4 +369,30 @@ test "verdicts, rooms and holds agree with the model" (
       }
     }
   }
+}
+
+// Steps that are drawn freely seldom put several plans on hold at once. So here the plans come
+// first, and then a fire and the caps.
+test "suggestions and revisions agree with the model when many plans are on hold" (
+  layout: Layout,
+  plans: [(Offset, Place, Few<Place>); 8],
+  burned: (Place, Few<Place>),
+  caps: [Tenths; 6],
+  steps: Few<Step>,
+  edits: List<Edit>,
+) {
+  var model = Model { layout, caps: List<Int?>.filled(stream_count, none) }, state = State.empty()
+  model.supply(edit state)
+  for number, (ahead, place, more) in plans {
+    model.take_step(edit state, "plan {number}", :harvest(ahead, place, more))
+  }
+
+  model.take_step(edit state, "fire", :observe(:fire, 0, burned.0, burned.1))
+  model.caps = caps.map<Int?>(tenths => if tenths < 8 { 3000 + tenths * 1000 } else { none })
+  for number, step in steps + [:replan, :revise(edits), :replan] {
+    model.supply(edit state)
+    model.take_step(edit state, "{number}", step)
+  }
+
+  expect state.forest().footprints.size == model.events.size
 }

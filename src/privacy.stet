@@ -23,7 +23,7 @@ pub type Read =
   | check(Moment, proposals.Proposal)
   | disturbances(Year, Wanted, disturbances.Filter)
   | disturbance(Year, id: Text)
-  | replan(Year)
+  | replan(this_year: Year, last_year: Year)
   | area(id: Text)
   | listed_area(id: Text)
 
@@ -47,7 +47,7 @@ fn reply_to(state: State, caller: SignedIn<Text>, asked: Read) -> Reply {
     :disturbances(this_year, wanted, filter) =>
       :entries(disturbances.page_of_entries(state, this_year, wanted, filter))
     :disturbance(this_year, id) => :entry(disturbances.full_entry(state, this_year, id))
-    :replan(this_year) => :suggestion(replan.suggest(state, this_year))
+    :replan(this_year, last_year) => :suggestion(replan.suggest(state, this_year, last_year))
     :area(id) => :area(protection.full_view(state, caller, id))
     :listed_area(id) =>
       :area(protection.view(caller, id, error.found(state.protected_areas.get(id))))

@@ -18,7 +18,7 @@ pub data Suggestion is Json { changes: List<Change>, still_on_hold: List<Text> }
 
 fn show(_: SignedIn<Text>, request: Request) -> Suggestion {
   this_year = records.year_of(Clock.now())
-  database.read(request, state => suggest(state, this_year))
+  database.read(request, state => suggest(state, this_year, proposals.planning_limit(this_year)))
 }
 
 // Work that's approved or on hold.
@@ -26,7 +26,8 @@ data Plan { id: Text, work: Footprint }
 
 fn Plan.hold(self, holds: Holds) -> Hold? { holds.on(@work.mark.year, @work.cells.value) }
 
-pub fn suggest(state: State, this_year: Year) -> Suggestion {
+// No plan is put off past `last_year`.
+pub fn suggest(state: State, this_year: Year, last_year: Year) -> Suggestion {
   plans = state.disturbances.all()
     .to_list()
     .filter(((_, row)) => disturbances.status_on_record(row, this_year) is :planned)
@@ -35,7 +36,7 @@ pub fn suggest(state: State, this_year: Year) -> Suggestion {
   taken_off = movable(plans, state.forest(), this_year)
   var forest = state.forest_without(ids_of(taken_off))
   displaced = keep_in_place(edit forest, taken_off)
-  changes = put_off(edit forest, displaced, proposals.planning_limit(this_year))
+  changes = put_off(edit forest, displaced, last_year)
 
   // A new version is approved, so only the plans that don't change can still be on hold.
   (changed, holds) = (ids_of(displaced), Holds.of(forest, this_year))
