@@ -70,4 +70,5 @@ def main():
         server.kill()
 
 
-main()
+if __name__ == "__main__":
+    main()
