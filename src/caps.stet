@@ -37,7 +37,7 @@ fn is_within_caps(land: Land, caps: [Cap], work: Mark, year: Year) -> Bool {
 // It looks at each year once. If starting in one year breaks a cap in a later one, then so does
 // starting in any year between them, when the ground would be fresher. So those are all skipped.
 pub fn first_year_that_fits(land: Land, caps: [Cap], kind: Kind, from: Year, last: Year) -> Year? {
-  require from <= last
+  require from <= last, caps.all(cap => cap.basin.first <= cap.basin.end <= land.streams.size)
   claim if result is some(year) {
     from <= year <= last and fits(land, caps, Mark { kind, year })
   }

@@ -52,6 +52,44 @@ pub spec fn Forest.allows(self, work: Mark, cells: [Cell]) -> Bool {
   @fits_caps(work, cells) and every cell in cells { not @protected.has(cell) }
 }
 
+// How much of a basin would be open in `year`, with these on record too.
+pub spec fn Forest.open_with(self, added: [Footprint], basin: Basin, year: Year) -> Int {
+  outlook = Outlook { tables: @tables, proposal: none, year }
+  survey.open_in_streams(@drainage, @footprints + added, [], basin.first, basin.end, outlook)
+}
+
+// Whether the work is upstream of this basin, and has begun by `year`.
+pub spec fn Forest.bears_on(self, work: Footprint, basin: Basin, year: Year) -> Bool {
+  year >= work.mark.year and work.cells.any(cell => @drains_into(cell, basin))
+}
+
+// What `allows` would say of the work, with the earlier ones on record.
+pub spec fn Forest.allows_after(self, earlier: [Footprint], work: Footprint) -> Bool {
+  (every cell in work.cells.value { not @protected.has(cell) })
+    and every basin in @drainage.basins {
+      every year: Year {
+        if @caps.get(basin.stream.name) is some(percent) and @bears_on(work, basin, year) {
+          @open_with(earlier + [work], basin, year) <= basin.cells * percent.units
+        }
+      }
+    }
+}
+
+// Each is allowed, counting those before it.
+pub spec fn Forest.allows_in_turn(self, works: [Footprint]) -> Bool {
+  every at, work in works { @allows_after(works[..at], work) }
+}
+
+// Whether this is `base` with these on record too, in this order.
+pub spec fn Forest.extends(self, base: Forest, added: [Footprint]) -> Bool {
+  @has_setting_of(base) and @footprints == base.footprints + added
+}
+
+// Whether only the records differ.
+pub spec fn Forest.has_setting_of(self, other: Forest) -> Bool {
+  identical(self, Forest { ..other, footprints: @footprints })
+}
+
 // That much more could be open in any year from the work's on, and no more in the tightest.
 pub spec fn Forest.is_true_room(self, work: Mark, cells: [Cell], room: Room) -> Bool {
   Cap { basin, percent } = room.cap
@@ -167,13 +205,34 @@ pub fn Forest.rooms_left(self, work: Mark, cells: [Cell]) -> List<Room> {
 // Returns the first year, from the work's own to `last_year`, in which it would fit the caps.
 pub fn Forest.first_year_under_caps(self, work: Mark, cells: [Cell], last_year: Year) -> Year? {
   require work.year <= last_year
+  claim if result is some(first) {
+    work.year <= first <= last_year and @fits_caps(Mark { ..work, year: first }, cells)
+  }
+
+  claim every year: Year {
+    if work.year <= year <= last_year and @fits_caps(Mark { ..work, year }, cells) {
+      result is some(first) and first <= year
+    }
+  }
 
   (land, below) = (@land(cells, work.year), @caps_below(cells))
-  caps.first_year_that_fits(land, below, work.kind, work.year, last_year)
+  first_year = caps.first_year_that_fits(land, below, work.kind, work.year, last_year)
+  prove every year: Year {
+    if year >= work.year {
+      caps.fits(land, below, Mark { ..work, year }) == @fits_caps(Mark { ..work, year }, cells)
+    }
+  } by {
+    @land_fits_as_cells_do(land, below, work.year, Mark { ..work, year }, cells)
+  }
+
+  first_year
 }
 
 // Counts the work from now on, if it could be approved. This takes less time than `judge`.
 pub fn Forest.add_if_allowed(edit self, work: Footprint) -> Bool {
+  claim result == (old self).allows(work.mark, work.cells.value)
+  claim if result { @extends(old self, [work]) } else { identical(self, old self) }
+
   is_allowed = not work.cells.any(cell => @protected.has(cell))
     and @first_year_under_caps(work.mark, work.cells.value, work.mark.year) is not none
   if is_allowed { @footprints.push(work) }

@@ -5,9 +5,10 @@ part proofs/harm
 
 import ./drainage { Basin, Cell, Drainage, flows_to }
 import ./forest { Forest }
-import ./records { Signature }
+import ./holds { hold_due }
+import ./records { Replacement, Signature, new_work_in, plans_in }
 import ./regrowth { Mark, Year }
-import ./state { State, footprints_in }
+import ./state { State, footprints_in, footprints_without, one_more_footprint }
 import ./survey { Footprint, Outlook }
 
 spec fn cells_upstream(drainage: Drainage, stream: Int) -> Int {
@@ -61,4 +62,46 @@ pub fn no_proposal_harms_a_stream(
   }
 
   proof_only(if was_valid { not harms_a_stream(before, after) })
+}
+
+// Whether any work that had no hold, in whatever year and on whatever cells, now has one.
+spec fn puts_work_on_hold(before: Forest, after: Forest) -> Bool {
+  any work: Footprint {
+    hold_due(before, work.mark.year, work.cells.value) is none
+      and hold_due(after, work.mark.year, work.cells.value) is not none
+  }
+}
+
+// No revision harms a stream or puts a plan on hold, whether or not it's accepted.
+pub fn no_revision_does_harm(
+  edit state: State,
+  replacements: [Replacement],
+  last_year: Year,
+  signed: Signature,
+) -> ProofOnly<Bool> fails nothing {
+  proved require replacements.all_distinct(each => each.plan)
+  claim result
+
+  spec was_valid = state.is_valid()
+  spec entries = state.disturbances.entries()
+  (before, rest) = (state.forest(), state.forest_without(plans_in(replacements)))
+  misfit = state.revise_if_it_fits(replacements, last_year, signed)
+  after = state.forest()
+  prove if misfit is none { adds_no_excess(before, after) } by {
+    allowed_revision_adds_no_excess(
+      before,
+      rest,
+      after,
+      entries,
+      plans_in(replacements),
+      new_work_in(replacements),
+    )
+  }
+
+  prove if misfit is not none { identical(before, after) }
+  proof no_excess_no_holds(before, after)
+  prove if was_valid { not harms_a_stream(before, after) } by { no_excess_no_harm(before, after) }
+  proof_only(
+    not puts_work_on_hold(before, after) and if was_valid { not harms_a_stream(before, after) }
+  )
 }

@@ -8,7 +8,7 @@ import ./drainage { Basin, Cell }
 import ./forest { Forest }
 import ./projection { Land }
 import ./regrowth { Year }
-import ./survey { Outlook }
+import ./survey { Footprint, Outlook }
 
 pub type Hold = protected | off_map | over_cap
 pub Hold is Json
@@ -39,6 +39,11 @@ pub spec fn hold_due(forest: Forest, year: Year, cells: [Cell]) -> Hold? {
   }
 
   none
+}
+
+// Whether work that's on record has no hold, so long as it's on the map.
+pub spec fn stands_clear(forest: Forest, work: Footprint) -> Bool {
+  hold_due(forest, work.mark.year, work.cells.value) is none | some(:off_map)
 }
 
 // For each stream, `over_until` is the last year in which a basin that it's part of is over its

@@ -48,6 +48,20 @@ pub fn Disturbance.action_to_withdraw(self, now: Moment) -> Action {
 pub data Replacement { plan: Text, version: Version? }
 pub data Version { id: Text, work: Footprint }
 
+pub fn plans_in(replacements: [Replacement]) -> List<Text> {
+  replacements.map<Text>(each => each.plan)
+}
+
+pub spec fn new_work_in(replacements: [Replacement]) -> [Footprint] {
+  claim every each in replacements {
+    if each.version is some(version) { result.has(version.work) }
+  }
+
+  last = replacements.last() else return []
+  earlier = new_work_in(replacements[..replacements.size - 1])
+  if last.version is some(version) { earlier + [version.work] } else { earlier }
+}
+
 pub type Reason = Text where not it.is_blank() and it.size <= 10_000, "must have 1 to 10,000 bytes"
 
 // An area has no name and no signature, since either might hint at its reason.

@@ -39,12 +39,12 @@ pub fn suggest(state: State, this_year: Year, last_year: Year) -> Suggestion {
   changes = put_off(edit forest, displaced, last_year)
 
   // A new version is approved, so only the plans that don't change can still be on hold.
-  (changed, holds) = (ids_of(displaced), Holds.of(forest, this_year))
+  (changed, holds) = (Set.of(ids_of(displaced)), Holds.of(forest, this_year))
   held = plans.filter(plan => not changed.has(plan.id) and plan.hold(holds) is not none)
   Suggestion { changes, still_on_hold: held.map(plan => plan.id) }
 }
 
-fn ids_of(plans: [Plan]) -> Set<Text> { Set.of(plans.map<Text>(plan => plan.id)) }
+fn ids_of(plans: [Plan]) -> List<Text> { plans.map<Text>(plan => plan.id) }
 
 // Returns the plans for later years that are over a cap, by year and then in the order given.
 fn movable(plans: [Plan], forest: Forest, this_year: Year) -> List<Plan> {

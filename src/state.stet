@@ -5,7 +5,8 @@ import server/saved_state { Tx }
 import server/store
 import ./drainage { Cell, Drainage }
 import ./forest { Answer, Forest }
-import ./records { Disturbance, ProtectedArea, Replacement, Signature }
+import ./holds { hold_due }
+import ./records { Disturbance, ProtectedArea, Replacement, Signature, new_work_in, plans_in }
 import ./regrowth { Mark, Percent, Year }
 import ./roles { Role, rank_may }
 import ./survey { Footprint }
@@ -77,10 +78,19 @@ pub fn State.forest(self) -> Forest {
 }
 
 // Returns the forest as it would be if the disturbances with these ids were withdrawn.
-pub fn State.forest_without(self, ids: Set<Text>) -> Forest {
-  rows = @disturbances.all().to_list()
-  counting = rows.filter(((id, row)) => row.withdrawn is none and not ids.has(id))
+pub fn State.forest_without(self, ids: [Text]) -> Forest {
+  claim result.has_setting_of(@forest())
+  claim result.footprints == footprints_without(@disturbances.entries(), ids)
+
+  (rows, left_out) = (@disturbances.all().to_list(), Set.of(ids))
+  counting = rows.filter(((id, row)) => row.withdrawn is none and not left_out.has(id))
   Forest { ..@forest(), footprints: counting.map(((_, row)) => row.footprint()) }
+}
+
+pub spec fn footprints_without(entries: [(Text, Disturbance)], ids: [Text]) -> List<Footprint> {
+  entries
+    .filter(((id, row)) => row.withdrawn is none and not ids.has(id))
+    .map(((_, row)) => Footprint { mark: row.mark, cells: row.cells })
 }
 
 // Every disturbance counts once, unless it's withdrawn.
@@ -186,28 +196,153 @@ pub fn State.revise_if_it_fits(
   last_year: Year,
   signed: Signature,
 ) -> Misfit? {
-  var forest = @forest_without(Set.of(replacements.map<Text>(each => each.plan)))
-  for replacement in replacements {
+  proved require replacements.all_distinct(each => each.plan)
+  claim (result is none)
+    == (old self).forest_without(plans_in(replacements)).allows_in_turn(new_work_in(replacements))
+  claim if result is some(misfit) {
+    misfit.answer.verdict is not :fits and identical(self, old self)
+  } else {
+    @has_revised(old self, replacements, signed)
+      and is_permutation(
+        footprints_in(@disturbances.entries()),
+        footprints_without((old self).disturbances.entries(), plans_in(replacements))
+          + new_work_in(replacements),
+      )
+  }
+
+  claim if result is none and @forest() returns now {
+    every each in replacements {
+      if each.version is some(version) { holds.stands_clear(now, version.work) }
+    }
+  }
+
+  rest = @forest_without(plans_in(replacements))
+  spec judged = rest
+  if first_misfit(rest, replacements, last_year) is some(misfit) { return misfit }
+  @withdraw_plans(replacements, signed)
+  @add_versions(replacements, signed)
+  prove if @forest() returns now {
+    every work in new_work_in(replacements) { holds.stands_clear(now, work) }
+  } by {
+    holds.allowed_work_stands_clear(judged, new_work_in(replacements), @forest())
+  }
+
+  none
+}
+
+fn first_misfit(take rest: Forest, replacements: [Replacement], last_year: Year) -> Misfit? {
+  claim (result is none) == (old rest).allows_in_turn(new_work_in(replacements))
+  claim if result is some(misfit) { misfit.answer.verdict is not :fits }
+
+  for at, replacement in replacements {
+    invariant rest.extends(old rest, new_work_in(replacements[..at]))
+    invariant (old rest).allows_in_turn(new_work_in(replacements[..at]))
+
     work = replacement.version?.work else continue
-    if not forest.add_if_allowed(work) {
-      answer = forest.judge(work.mark, work.cells.value, last_year)
+    proof rest.allows_as_next(old rest, new_work_in(replacements[..at]), work)
+    if not rest.add_if_allowed(work) {
+      proof misfit_is_final(old rest, replacements, at + 1)
+      answer = rest.judge(work.mark, work.cells.value, last_year)
       return Misfit { plan: replacement.plan, year: work.mark.year, answer }
     }
   }
 
-  for each in replacements { @withdraw(each.plan, signed, replaced_by: each.version?.id) }
-  for replacement in replacements {
+  none
+}
+
+fn State.withdraw_plans(edit self, replacements: [Replacement], signed: Signature) {
+  proved require replacements.all_distinct(each => each.plan)
+  claim @has_withdrawn(old self, replacements, signed)
+  claim footprints_in(@disturbances.entries())
+    == footprints_without((old self).disturbances.entries(), plans_in(replacements))
+
+  for at, each in replacements {
+    invariant @has_withdrawn(old self, replacements[..at], signed)
+    invariant have_same_ids(@disturbances.entries(), (old self).disturbances.entries())
+
+    @withdraw(each.plan, signed, replaced_by: each.version?.id)
+  }
+
+  proof withdrawn_are_left_out(
+    (old self).disturbances.entries(),
+    @disturbances.entries(),
+    plans_in(replacements),
+  )
+}
+
+fn State.add_versions(edit self, replacements: [Replacement], signed: Signature) {
+  claim @has_added(old self, replacements, signed)
+  claim is_permutation(
+    footprints_in(@disturbances.entries()),
+    footprints_in((old self).disturbances.entries()) + new_work_in(replacements),
+  )
+
+  for at, replacement in replacements {
+    invariant @has_added(old self, replacements[..at], signed)
+    invariant is_permutation(
+      footprints_in(@disturbances.entries()),
+      footprints_in((old self).disturbances.entries()) + new_work_in(replacements[..at]),
+    )
+
     version = replacement.version else continue
-    @disturbances.insert(version.id, Disturbance {
+    added = Disturbance {
       mark: version.work.mark,
       cells: version.work.cells,
       basis: :approved,
       recorded: signed,
       replaces: replacement.plan,
-    })
-  }
+    }
 
-  none
+    spec entries = @disturbances.entries()
+    spec saved = added
+    @disturbances.insert(version.id, added)
+    proof one_more_footprint(entries, @disturbances.entries(), version.id, saved)
+  }
+}
+
+// Whether this is `was` with just these plans withdrawn, and just their new versions added.
+pub spec fn State.has_revised(
+  self,
+  was: State,
+  replacements: [Replacement],
+  signed: Signature,
+) -> Bool {
+  identical(self, State { ..was, disturbances: @disturbances })
+    and (every each in replacements {
+      @shows_withdrawal(was, each, signed) and @shows_version(was, each, signed)
+    })
+    and every id: Text {
+      identical(@disturbances.row(id), was.disturbances.row(id))
+        or replacements.any(each => each.plan == id or each.version?.id == id)
+    }
+}
+
+pub spec fn State.shows_withdrawal(
+  self,
+  was: State,
+  replacement: Replacement,
+  signed: Signature,
+) -> Bool {
+  was.disturbances.row(replacement.plan) is some(plan)
+    and @disturbances.row(replacement.plan)
+      == Disturbance { ..plan, withdrawn: signed, replaced_by: replacement.version?.id }
+}
+
+pub spec fn State.shows_version(
+  self,
+  was: State,
+  replacement: Replacement,
+  signed: Signature,
+) -> Bool {
+  version = replacement.version else return true
+  was.disturbances.row(version.id) is none
+    and @disturbances.row(version.id) == Disturbance {
+      mark: version.work.mark,
+      cells: version.work.cells,
+      basis: :approved,
+      recorded: signed,
+      replaces: replacement.plan,
+    }
 }
 
 // Whether this is `was` with one more disturbance that counts, on just these cells.
@@ -282,18 +417,25 @@ fn State.links_back(self, id: Str, was: Disturbance?, row: Disturbance) -> Bool 
     or (row.replaced_by is some(later) and @disturbances.get(later)?.replaces == id)
 }
 
-// Whether any work that a change approves was allowed just before it. The change does nothing else,
-// so it can't give the same room out twice, or lower a cap after the work was judged.
+// Whether any work that a change approves is allowed. A proposal was allowed just before, and its
+// change does nothing else, so it can't give the same room out twice. A plan's new version has no
+// hold once the whole revision is saved. Neither can change a cap along with the work.
 spec fn approves_only_what_fits(before: State, after: State) -> Bool {
   every id: Text {
     if before.disturbances.row(id) is none
         and after.disturbances.row(id) is some(added)
         and added.basis is :approved {
-      before.forest() returns _
-        and before.forest().allows(added.mark, added.cells.value)
-        and added.cells.all(cell => before.drainage().entry_for(cell) is not none)
-        and after.disturbances.differs_only_at(before.disturbances, id)
+      added.cells.all(cell => before.drainage().entry_for(cell) is not none)
         and identical(after, State { ..before, disturbances: after.disturbances })
+        and if added.replaces is none {
+          before.forest() returns _
+            and before.forest().allows(added.mark, added.cells.value)
+            and after.disturbances.differs_only_at(before.disturbances, id)
+        } else {
+          if after.forest() returns now {
+            hold_due(now, added.mark.year, added.cells.value) is none
+          }
+        }
     }
   }
 }

@@ -1,16 +1,6 @@
 // Why work that's allowed does no harm once it's on record.
 part of harm
 
-proof fn one_more_footprint(
-  was: [(Text, records.Disturbance)],
-  now: [(Text, records.Disturbance)],
-  id: Text,
-  added: records.Disturbance,
-) {
-  require added.withdrawn is none, is_permutation(now, was + [(id, added)])
-  claim is_permutation(footprints_in(now), footprints_in(was) + [added.footprint()])
-}
-
 spec fn adds_only(before: Forest, after: Forest, added: Footprint) -> Bool {
   identical(after.drainage, before.drainage)
     and identical(after.tables, before.tables)
@@ -91,5 +81,110 @@ proof fn allowed_work_does_no_harm(before: Forest, after: Forest, added: Footpri
     if year < added.mark.year or not added.cells.any(cell => before.drains_into(cell, basin)) {
       opens_nothing_elsewhere(before, added.mark, added.cells.value, basin, year)
     }
+  }
+}
+
+// Each capped basin, in each year, is within its cap or no more open than it was.
+spec fn adds_no_excess(before: Forest, after: Forest) -> Bool {
+  after.has_setting_of(before) and every basin in before.drainage.basins {
+    every year: Year {
+      if holds.is_over_cap(after, basin, year) {
+        after.open_in_basin(basin, none, [], year) <= before.open_in_basin(basin, none, [], year)
+      }
+    }
+  }
+}
+
+proof fn fewer_records_open_less(
+  drainage: Drainage,
+  entries: [(Text, records.Disturbance)],
+  ids: [Text],
+  index: Int,
+  outlook: Outlook,
+) {
+  claim footprints_without(entries, ids)
+      .sum(each => if survey.covers(drainage, each.cells.value, index) {
+        outlook.tables.open_parts(each.mark, outlook.year)
+      } else {
+        0
+      })
+    <= footprints_in(entries).sum(each => if survey.covers(drainage, each.cells.value, index) {
+      outlook.tables.open_parts(each.mark, outlook.year)
+    } else {
+      0
+    })
+
+  if entries.size > 0 {
+    fewer_records_open_less(drainage, entries[..entries.size - 1], ids, index, outlook)
+  }
+}
+
+proof fn taking_off_opens_less(
+  before: Forest,
+  rest: Forest,
+  entries: [(Text, records.Disturbance)],
+  ids: [Text],
+  basin: Basin,
+  year: Year,
+) {
+  require before.footprints == footprints_in(entries), rest.has_setting_of(before)
+  require rest.footprints == footprints_without(entries, ids)
+  claim rest.open_in_basin(basin, none, [], year) <= before.open_in_basin(basin, none, [], year)
+
+  outlook = Outlook { tables: before.tables, proposal: none, year }
+  prove every index in 0..before.drainage.stream_of.size {
+    survey.open_at(before.drainage, rest.footprints, [], index, outlook)
+      <= survey.open_at(before.drainage, before.footprints, [], index, outlook)
+  } by {
+    fewer_records_open_less(before.drainage, entries, ids, index, outlook)
+  }
+}
+
+proof fn allowed_revision_adds_no_excess(
+  before: Forest,
+  rest: Forest,
+  after: Forest,
+  entries: [(Text, records.Disturbance)],
+  ids: [Text],
+  works: [Footprint],
+) {
+  require before.footprints == footprints_in(entries), rest.has_setting_of(before)
+  require rest.footprints == footprints_without(entries, ids), rest.allows_in_turn(works)
+  require after.has_setting_of(before), is_permutation(after.footprints, rest.footprints + works)
+  claim adds_no_excess(before, after)
+
+  prove every basin in before.drainage.basins {
+    every year: Year {
+      if holds.is_over_cap(after, basin, year) {
+        after.open_in_basin(basin, none, [], year) <= before.open_in_basin(basin, none, [], year)
+      }
+    }
+  } by {
+    taking_off_opens_less(before, rest, entries, ids, basin, year)
+    rest.keeps_cap_in_turn(works, basin, year)
+    after.opens_as(rest, works, basin, year)
+  }
+}
+
+proof fn no_excess_no_holds(before: Forest, after: Forest) {
+  require adds_no_excess(before, after)
+  claim not puts_work_on_hold(before, after)
+}
+
+proof fn no_excess_no_harm(before: Forest, after: Forest) {
+  require before.drainage.is_sound(), adds_no_excess(before, after)
+  claim not harms_a_stream(before, after)
+
+  prove every stream, basin in before.drainage.basins {
+    every year: Year {
+      if before.caps.get(basin.stream.name) is some(percent) {
+        open_upstream(after, stream, year)
+            <= cells_upstream(before.drainage, stream) * percent.units
+          or open_upstream(after, stream, year) <= open_upstream(before, stream, year)
+      }
+    }
+  } by {
+    upstream_is_the_basin(before, stream, year)
+    upstream_is_the_basin(after, stream, year)
   }
 }

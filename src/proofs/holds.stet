@@ -71,3 +71,20 @@ proof fn finds_every_hold(
     only_regrows(forest, basin, last, later)
   }
 }
+
+// Why a revision puts nothing on hold. `now` is `rest` with the new versions, in any order.
+
+pub proof fn allowed_work_stands_clear(rest: Forest, works: [Footprint], now: Forest) {
+  require rest.allows_in_turn(works), now.has_setting_of(rest)
+  require is_permutation(now.footprints, rest.footprints + works)
+  claim every work in works { stands_clear(now, work) }
+
+  prove every basin in now.drainage.basins {
+    every year: Year {
+      if works.any(work => rest.bears_on(work, basin, year)) { not is_over_cap(now, basin, year) }
+    }
+  } by {
+    now.opens_as(rest, works, basin, year)
+    rest.keeps_cap_in_turn(works, basin, year)
+  }
+}
