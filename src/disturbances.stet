@@ -250,11 +250,9 @@ fn page_on_record(
       and shown == Entry.of(shown.id, row, status)
   }
 
-  page = rows.all().page<Entry>(wanted.from, wanted.limit, (id, row) => {
+  page_by(rows, wanted, (id, row) => {
     if status_on_record(row, this_year) == status { Entry.of(id, row, status) } else { none }
   })
-
-  Entries { disturbances: page.items, next: page.next }
 }
 
 fn Filter.page(
@@ -275,13 +273,22 @@ fn Filter.page(
       and (@status is none or @status == shown.status)
   }
 
-  page = rows.all().page<Entry>(wanted.from, wanted.limit, (id, row) => @entry(id, row, holds))
-  prove every shown in page.items {
+  page_by(rows, wanted, (id, row) => @entry(id, row, holds))
+}
+
+// A row is left out if `to_entry` gives none for it.
+fn page_by(
+  rows: store.Table<Text, Disturbance>,
+  wanted: Wanted,
+  to_entry: pure fn(Text, Disturbance) -> Entry?,
+) -> Entries {
+  claim every shown in result.disturbances {
     any id: Text {
-      rows.row(id) is some(row) and @entry(id, row, holds) is some(made) and made == shown
+      rows.row(id) is some(row) and identical(to_entry(id, row), some(shown))
     }
   }
 
+  page = rows.all().page<Entry>(wanted.from, wanted.limit, (id, row) => to_entry(id, row))
   Entries { disturbances: page.items, next: page.next }
 }
 

@@ -273,6 +273,7 @@ pub fn Forest.judge(self, work: Mark, cells: [Cell], last_year: Year) -> Answer 
 
   (land, below) = (@land(cells, work.year), @caps_below(cells))
   rooms = caps.rooms(land, below, work)
+  prove every room in rooms { @is_true_room(work, cells, room) }
   prove every year: Year {
     if year >= work.year {
       caps.fits(land, below, Mark { ..work, year }) == @fits_caps(Mark { ..work, year }, cells)

@@ -12,6 +12,9 @@
 // 9. No table in fractions is accepted: `Tables.check_in_percents`, and `State.rules`.
 // 10. Every plan can be found and withdrawn: `page_of_entries` and `save_withdrawal` in
 //     disturbances.stet, and disturbances.tests.
+// 11. A revision is whole, and puts nothing on hold: `revisions.decide`, `State.rules` and
+//     `harm.no_revision_does_harm`.
+// 12. Suggested changes are accepted: `replan.a_suggestion_comes_true`.
 
 import cores
 import settings

@@ -9,12 +9,13 @@ import server/verbs { Verbs }
 import ./access
 import ./disturbances
 import ./drainage { Cell }
+import ./forest { Forest }
 import ./holds { hold_due }
 import ./proposals { AnswerView }
 import ./records { Disturbance, Replacement, SentCells, Signature, Version, new_work_in }
 import ./regrowth { Mark, Year }
 import ./roles { Role }
-import ./state { database, State }
+import ./state { database, State, footprints_without }
 import ./survey { Footprint }
 
 pub fn add_routes(edit router: http.Router<Text>) { router.write("POST /revisions", revise) }
@@ -68,6 +69,10 @@ pub fn decide(edit state: State, edit tx: Tx, changes: [Change]) -> Outcome {
     every id: Text {
       row_follows(old state, state, id, ids_in(changes), records.year_of(old tx.now))
     }
+  }
+
+  claim if succeeds and result is :accepted(_) and state.forest() returns now {
+    is_revised(now, old state, changes)
   }
 
   claim if state.forest() returns now {
@@ -128,6 +133,14 @@ pub spec fn versions_in(state: State, changes: [Change]) -> [Footprint] {
   } else {
     earlier
   }
+}
+
+// Whether the forest has just the records that would count after these changes, in any order.
+pub spec fn is_revised(forest: Forest, was: State, changes: [Change]) -> Bool {
+  is_permutation(
+    forest.footprints,
+    footprints_without(was.disturbances.entries(), ids_in(changes)) + versions_in(was, changes),
+  )
 }
 
 // Whether the plan is withdrawn, any new version is saved, and the reply has both of their ids.

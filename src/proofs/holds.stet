@@ -88,3 +88,20 @@ pub proof fn allowed_work_stands_clear(rest: Forest, works: [Footprint], now: Fo
     rest.keeps_cap_in_turn(works, basin, year)
   }
 }
+
+pub proof fn order_changes_no_hold(one: Forest, other: Forest) {
+  require one.has_setting_of(other), is_permutation(one.footprints, other.footprints)
+  claim every work: Footprint {
+    hold_due(one, work.mark.year, work.cells.value)
+      == hold_due(other, work.mark.year, work.cells.value)
+  }
+
+  prove every basin in one.drainage.basins {
+    every year: Year {
+      is_over_cap(one, basin, year) == is_over_cap(other, basin, year)
+    }
+  } by {
+    one.opens_as(other, [], basin, year)
+    other.opens_as(other, [], basin, year)
+  }
+}
