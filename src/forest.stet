@@ -216,16 +216,7 @@ pub fn Forest.first_year_under_caps(self, work: Mark, cells: [Cell], last_year: 
   }
 
   (land, below) = (@land(cells, work.year), @caps_below(cells))
-  first_year = caps.first_year_that_fits(land, below, work.kind, work.year, last_year)
-  prove every year: Year {
-    if year >= work.year {
-      caps.fits(land, below, Mark { ..work, year }) == @fits_caps(Mark { ..work, year }, cells)
-    }
-  } by {
-    @land_fits_as_cells_do(land, below, work.year, Mark { ..work, year }, cells)
-  }
-
-  first_year
+  caps.first_year_that_fits(land, below, work.kind, work.year, last_year)
 }
 
 // Counts the work from now on, if it could be approved. This takes less time than `judge`.

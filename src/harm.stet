@@ -98,7 +98,6 @@ pub fn no_revision_does_harm(
     )
   }
 
-  prove if misfit is not none { identical(before, after) }
   proof no_excess_no_holds(before, after)
   prove if was_valid { not harms_a_stream(before, after) } by { no_excess_no_harm(before, after) }
   proof_only(

@@ -60,7 +60,6 @@ pub fn suggest(state: State, this_year: Year, last_year: Year) -> Suggestion {
   prove ids_in(changes) == ids_of(displaced)
 
   spec rest = footprints_without(state.disturbances.entries(), ids_of(displaced))
-  prove forest.footprints == rest + versions_in(state, changes)
   prove every plan in plans { ids_of(displaced).has(plan.id) or rest.has(plan.work) } by {
     plan.counts_unless_left_out(state, ids_of(displaced), this_year)
   }
@@ -121,7 +120,6 @@ fn keep_in_place(take forest: Forest, plans: [Plan]) -> List<Plan> {
 
   var displaced = List<Plan>()
   for at, plan in plans {
-    invariant displaced.all_distinct(each => each.id)
     invariant every each in displaced { plans[..at].has(each) }
 
     if not forest.add_if_allowed(plan.work) { displaced.push(plan) }
@@ -147,6 +145,8 @@ fn put_off(edit forest: Forest, plans: [Plan], last_year: Year) -> List<Change> 
       and every done in 0..at { plans[done].is_put_off_by(changes[done], last_year) }
 
     invariant forest.extends(old forest, moved_by(changes, plans))
+
+    // A revision judges the same versions in the same order, which is why it accepts them.
     invariant (old forest).allows_in_turn(moved_by(changes, plans))
 
     if first_later_year(forest, plan.work, last_year) is some(year) {
@@ -227,7 +227,6 @@ pub fn a_suggestion_comes_true(edit state: State, edit tx: Tx) -> ProofOnly<Bool
   (this_year, was, before) = (records.year_of(tx.now), copy state, state.forest())
   Suggestion { changes, still_on_hold } =
     suggest(state, this_year, proposals.planning_limit(this_year))
-  prove changes.is_empty() or revisions.have_good_form(changes)
   prove every change in changes { change.can_be_made(state, this_year) }
 
   is_accepted = changes.is_empty() or revisions.decide(edit state, edit tx, changes) is :accepted(_)

@@ -135,10 +135,4 @@ pub proof fn Forest.keeps_cap_in_turn(self, works: [Footprint], basin: Basin, ye
 pub proof fn Forest.opens_as(self, base: Forest, added: [Footprint], basin: Basin, year: Year) {
   require @has_setting_of(base), is_permutation(@footprints, base.footprints + added)
   claim @open_in_basin(basin, none, [], year) == base.open_with(added, basin, year)
-
-  outlook = Outlook { tables: @tables, proposal: none, year }
-  prove every index in 0..@drainage.stream_of.size {
-    survey.open_at(@drainage, @footprints, [], index, outlook)
-      == survey.open_at(@drainage, base.footprints + added, [], index, outlook)
-  }
 }

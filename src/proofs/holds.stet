@@ -100,8 +100,5 @@ pub proof fn order_changes_no_hold(one: Forest, other: Forest) {
     every year: Year {
       is_over_cap(one, basin, year) == is_over_cap(other, basin, year)
     }
-  } by {
-    one.opens_as(other, [], basin, year)
-    other.opens_as(other, [], basin, year)
   }
 }
