@@ -969,6 +969,14 @@ test "every change is checked before any is judged, and a refusal saves nothing"
   })
 }
 
+test "a fire can't be revised, even if the clock is set back to before its year" {
+  with_server(() => {
+    fire = department().forester.post("/fires", at(2027, "[0,0]")).text_at("id")
+    move_clock(day * -365)
+    expect revise(log_in("fay"), [moved(fire, 2030)]).status() == 400
+  })
+}
+
 test "a plan that's off the map can't keep its cells, but can be given others" {
   with_server(() => {
     Department { ecologist, forester, .. } = capped_department()
