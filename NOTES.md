@@ -17,6 +17,13 @@ protects the stream was chosen.
 
 Questions 6 to 11 are settled, below.
 
+12. **Must rule 10 hold of a server that's restarted when it's already full?** It doesn't at 4 GB.
+    The records take a little more memory once they're read back, so withdrawing a plan of a million
+    cells then gets 507, until the server is given more.
+13. **May a suggestion be too large to send?** Rule 12 holds up to the server's memory. A revision
+    is one change, so one that rewrites tens of millions of cells can get 503 or 507, though its
+    suggestion was given (README.md, Sizes). Nothing is saved then.
+
 ### Settled by the owner
 6. **A table has to begin above 1,** which rules out fractions. One that's already saved applies
    until it's replaced.

@@ -41,6 +41,46 @@ call $fay POST /proposals '{"year":2050, "cells":[[0,0],[0,1]]}'
 # {"error":"over_cap","verdict":"over_cap","first_year":2052,"basins":[{…,"room_cells":-1.0000}]}
 ```
 
+### Replanning after a fire
+A fire can put approved plans on hold. They keep their room, and a revision changes several of them
+at once without giving it up. This goes on from the session above:
+
+```sh
+Y=$(date -u +%Y)
+A=$(call $fay POST /proposals '{"year":'$((Y+1))', "cells":[[1,0],[1,1]]}' | field id)
+B=$(call $fay POST /proposals '{"year":'$((Y+1))', "cells":[[1,2]]}' | field id)
+call $fay POST /fires '{"year":'$Y', "cells":[[0,0],[0,1]]}'
+
+# 1. Find what's on hold, and see which basin is over, when, and by how much.
+call $fay GET '/disturbances?status=on_hold'
+call $fay GET /disturbances/$A
+# {…,"status":"on_hold",…,"basins":[{"stream":"River",…,"tightest_year":Y+1,"room_cells":-2.0000}]}
+
+# 2. Ask for a schedule. This saves nothing. B can stay where it is, once A has moved.
+call $fay GET /replan
+# {"changes":[{"id":"A","year":Y+3}],"still_on_hold":[]}
+
+# 3. Send those changes, or your own. If one doesn't fit, nothing is saved.
+call $fay POST /revisions '{"changes":[{"id":"'$A'", "year":'$((Y+2))'}]}'
+# {"error":"over_cap","plan":"A","verdict":"over_cap","first_year":Y+3,"basins":[…]}
+call $fay POST /revisions '{"changes":[{"id":"'$A'", "year":'$((Y+3))'}]}'
+# {"changes":[{"id":"A","replaced_by":"…"}]}
+```
+
+A revision takes off all the plans that it names, and then judges their new versions in the order
+sent, each as a proposal that counts those before it. The old versions become `withdrawn`, and show
+`replaced_by`. Each new one has **a new id**, which crews will need, and shows `replaces`.
+
+A suggestion takes off every plan for a later year whose hold is `over_cap`, and puts them back by
+year and then in the order of the list. First, each that fits in its own year stays there. Then each
+of the rest goes to the first later year that fits, or **is to be withdrawn** if there's none, so
+read the changes before you send them. They're judged afresh, so after a 409, ask again. If
+`changes` is empty, there's nothing to send.
+
+`still_on_hold` has the plans that those changes wouldn't help. One that's `protected` or `off_map`
+needs other cells, or to be withdrawn. One whose year has begun can't be revised, and only an
+ecologist may withdraw it.
+
 ### Backups
 **A data folder whose journal has been cut short can start without a warning, and without its last
 approvals.** Their room would then be given out again. That happens if the folder has no
@@ -56,6 +96,9 @@ start the server. If that copy has been cut short, the server says so and exits 
 again or use an older backup, and don't remove `state.end`. Whatever was saved after the backup is
 lost, including approvals and changes to caps, protected areas and accounts. Enter those again
 before any new proposal.
+
+Take a backup before you upgrade from a version that had no revisions, since that version can't open
+the data again once this one has written to it.
 
 ## Routes
 A cell is `[row, column]`, counted from 0, and areas are in cells. "Staff" are the council,
@@ -75,6 +118,8 @@ ecologists and foresters, and "everyone" is anyone who is signed in.
 | `POST /history` | ecologist | `kind`, `year` and `cells` of something that's already on the ground |
 | `GET /disturbances`, `GET …/:id` | everyone | Each has a `status`, which `?status=` filters by |
 | `POST /disturbances/:id/withdraw` | see NOTES.md | Stops it counting |
+| `POST /revisions` | forester | `changes`, each with a plan's `id`, and either `"withdraw": true` or a new `year`, `cells` or both. It's 201, or 409 with the `plan` that doesn't fit |
+| `GET /replan` | everyone | Suggested `changes`, and the plans that would be `still_on_hold` |
 | `GET /basins` | everyone | What's open in each basin this year or in `?year=`, and its peak and room from then on |
 | `POST /people`, `GET /people` | admin | `name` and `role`. The reply's `code` is for that person, and works once within a week |
 | `PUT /people/:id/role`, `DELETE /people/:id` | admin | Changes a `role`, or removes an account |
@@ -90,7 +135,13 @@ An answer's `verdict` is `fits`, `over_cap` or `protected`. Its `basins` are the
 downstream, each with the `room_cells` that the work would leave in its `tightest_year`.
 
 A disturbance's `status` is `approved`, `on_hold`, `past`, `observed` or `withdrawn`. Crews should
-only start work that's `approved`. A `hold` is `over_cap`, `protected` or `off_map`.
+only start work that's `approved`. A `hold` is `over_cap`, `protected` or `off_map`. For work that's
+`approved` or `on_hold`, `GET /disturbances/:id` also gives `basins`, with the least room from its
+year on, as things stand.
+
+A revision gets the 403, 404 or 409 that withdrawing one of its plans would. It gets 400 if a new
+version couldn't be proposed for its year or cells, a plan is named twice, or a change has any other
+form. All of that is checked before any version is judged.
 
 `GET /disturbances?status=planned` lists the work that's `approved` or `on_hold`, without saying
 which. Each row has the status `planned` and no `hold`, and no other reply shows that status.
@@ -121,7 +172,30 @@ Every record stays in memory, even once it's withdrawn. When they fill three qua
 `STET_MEMORY`, which is the machine's memory unless it's set, new records are refused. Give the
 largest grid at least 4 GB. With that, a full server still listed and withdrew plans of a million
 cells. With 1.5 GB it couldn't withdraw them, and could refuse a login, until it was restarted with
-more.
+more. Restarting a server that's already full takes more than 4 GB too, or withdrawals get 507.
+
+### Where replanning stops
+A suggestion makes up to two projections for each plan that it takes off, and stops after 30 s with
+504. These were measured on four cores, with tables of 40 years and plans of 42 cells, all on hold:
+
+| Grid | On record | Plans | `GET /replan` | Its revision | 504 with |
+|-|-|-:|-:|-:|-:|
+| 300 by 300 | 500 past harvests | 200 | 0.3 s | 0.1 s | |
+| 300 by 300 | 500 past harvests | 3,000 | 17 s | 4 s | 5,000 plans |
+| A million cells | 20,000 past harvests | 200 | 21 s | 6 s | 400 plans |
+| A million cells | A history for each cell | 6 | 19 s | 0.3 s | 12 plans |
+
+In that last case, with plans that run a century ahead, a suggestion for one plan took 10 s, as did
+that plan's `basins`. Where the records are too many to project, a suggestion fails as a check does,
+and a revision as a proposal does.
+
+A revision makes one projection for each new version, and **other writes wait for it, including
+fires**. After 30 s it gets 503, and saves nothing. It writes the cells of both versions, and needs
+free memory for that. With 4 GB, a revision moved 30 plans of a million cells each, and one of 40
+got 503. On a full server it gets 507.
+
+Past any of those limits, go by each plan's `basins` and by `POST /checks`, and revise a few plans
+at a time. A revision that only withdraws takes no projection.
 
 ## What's proved, and what's only tested
 These are proved, cell by cell from the stored map, tables and records:
@@ -133,25 +207,33 @@ These are proved, cell by cell from the stored map, tables and records:
   exactly when it avoids the protected cells, and every capped basin downstream stays within its cap
   in that year and every later one. It's then saved as it was sent, and otherwise nothing is saved.
   A check gives the same answer.
-- No route can approve work that wasn't allowed just before that change.
-- No proposal takes any stream over its cap in any year, or further over it.
+- No route can approve work that wasn't allowed just before that change, other than a plan's new
+  version, which has no hold just after it.
+- No proposal or revision takes any stream over its cap in any year, or further over it.
+- A forester's revision that passes the checks under Routes is accepted exactly when, with its plans
+  taken off, each new version fits in turn. Its plans are then withdrawn, each new version is saved
+  as it was sent and is `approved`, no other record changes, and no plan that was `approved` goes on
+  hold. If it's refused, nothing is saved.
+- A suggestion only puts off or withdraws plans for later years whose hold is `over_cap`. If nothing
+  has changed meanwhile, its changes, if it has any, are accepted, and leave on hold just the plans
+  that it named. That supposes that no fire is on record as approved, which no route can save.
 - A cell never counts as more than fully cleared, or as less than any one of its disturbances.
-- The room in an answer is the least that's left in any year from the work's on. The areas in
-  cells, the peak and the room in `GET /basins` are right too.
+- The room in an answer is the least that's left in any year from the work's on. So is the room
+  in a plan's `basins`. The areas in cells, the peak and the room in `GET /basins` are right too.
 - The first year in an answer fits, and none does between the year asked for and that one. If
   there's no first year for work that's over a cap, none fits up to the planning limit.
 - Each status and hold that's shown is right. Work is `approved` exactly when it was approved, isn't
-  withdrawn or past, avoids the protected cells, still feeds streams, and no cap downstream is broken
-  in its year or a later one.
+  withdrawn or past, avoids the protected cells, still feeds streams, and no cap downstream is
+  broken in its year or a later one.
 - Only work that's approved or on hold is shown as `planned`, and only in the list that asks for
   that. No projection is made for that list, or for those of past, observed or withdrawn records.
 - A fire is recorded exactly when staff send it, its year has begun and its cells are on the grid,
   whatever the caps and the protected areas say.
 - A record that still stands is withdrawn exactly when a forester asks before its year, or an
   ecologist from its year on. That takes no projection.
-- For anyone but staff, changing an area's reason changes no check, basin, disturbance, map, table
-  or area that they ask for, and no refusal of those. One function can read a stored reason, and it
-  only does so for staff.
+- For anyone but staff, changing an area's reason changes no check, suggestion, basin, disturbance,
+  map, table or area that they ask for, and no refusal of those. One function can read a stored
+  reason, and it only does so for staff.
 
 These are proved of every route, and also checked on every change:
 
@@ -160,6 +242,7 @@ These are proved of every route, and also checked on every change:
 - No new table is in fractions: each has an entry above 1.
 - A disturbance is never deleted or rewritten. Work isn't approved for a past year, and nothing is
   observed in a future one. Once a disturbance's year has begun, only an ecologist withdraws it.
+- A plan's new version and the one that it replaces name each other, so neither is saved alone.
 
 ### Where the proofs stop
 They trust the library's store and sign-in, and say nothing of a request that panics or reaches a
@@ -171,6 +254,10 @@ These are only tested:
 - That each handler passes on the request, the caller and the time, and sends the reply as JSON with
   the right HTTP status. That includes all of what the routes for caps, tables, past work,
   withdrawals and lifting an area save, beyond the rules above.
+- That a suggestion follows its two rounds: which plans stay, which years the rest get, which are
+  withdrawn, and the order of both of its lists.
+- Which refusal a revision gets, which plan a 409 names, and that reply's first year and rooms. That
+  new versions are listed in the order sent, and that a plan's `basins` are in a check's order.
 - That the year changes at midnight UTC.
 - That every map that makes sense is accepted and reads back, and that each stream can be capped.
 - The exact `open_percent` of a basin. It's proved to be over the cap just when the basin is.
@@ -178,10 +265,13 @@ These are only tested:
 - That the order and the pages of the list of areas don't depend on a reason. Each row of that list
   is proved not to.
 - That each route refuses the wrong roles, in words that don't depend on a reason.
-- That approvals outlast crashes, and that proposals at the same moment can't share the same room.
-- That a backup can be restored, and that tables which were saved in fractions still load.
+- That approvals outlast crashes, that a crash can't leave half of a revision, and that proposals
+  and revisions at the same moment can't share the same room.
+- That a backup can be restored, and that tables which were saved in fractions, and plans from
+  before there were revisions, still load.
 - That plans can be listed and withdrawn at the limits under Sizes. The test of a full store is
-  slow/full_store.py, which is run by hand.
+  slow/full_store.py, and that of replanning on the slowest grid is slow/largest_replan.py. Both are
+  run by hand.
 
-The claims could misread the rules, so verdicts, rooms and holds are also compared with a separate
-model, on small generated maps.
+The claims could misread the rules, so verdicts, rooms, holds, revisions and suggestions are also
+compared with a separate model, on small generated maps.
