@@ -15,14 +15,12 @@ protects the stream was chosen.
 5. **What happens to approved work after a fire, a lower cap or a new protected area?** It keeps its
    room and is shown as on hold. People decide what to revise or withdraw.
 
-Questions 6 to 11 are settled, below.
+Questions 6 to 13 are settled, below.
 
-12. **Must rule 10 hold of a server that's restarted when it's already full?** It doesn't at 4 GB.
-    The records take a little more memory once they're read back, so withdrawing a plan of a million
-    cells then gets 507, until the server is given more.
-13. **May a suggestion be too large to send?** Rule 12 holds up to the server's memory. A revision
-    is one change, so one that rewrites tens of millions of cells can get 503 or 507, though its
-    suggestion was given (README.md, Sizes). Nothing is saved then.
+14. **May a contractor's search match a reason?** It doesn't, and nor does the admin's. The ticket
+    lets everyone search, and says that an area matches by its reason. But then `?q=eagle` would tell
+    a contractor which areas have eagles, and more guesses would spell out any reason. Rule 6 is
+    kept, so they find areas by the names of streams alone.
 
 ### Settled by the owner
 6. **A table has to begin above 1,** which rules out fractions. One that's already saved applies
@@ -35,6 +33,10 @@ Questions 6 to 11 are settled, below.
 10. **No account is limited.** If there are too many plans to project, `?status=planned` is the way
     back (README.md, Sizes).
 11. **The largest grid may need 4 GB,** since a withdrawal rewrites the plan's cells.
+12. **A server that's restarted when it's already full may need more than 4 GB,** since the records
+    take a little more memory once they're read back.
+13. **A suggestion that's too large for the server may be refused,** so long as nothing is saved
+    (README.md, Sizes).
 
 ## Rules that must always hold
 1. No harvest or road is approved unless every capped basin downstream of it stays within its cap,
@@ -51,11 +53,15 @@ Questions 6 to 11 are settled, below.
    within every cap downstream in its year and every later one.
 9. A table that's written in fractions is never accepted.
 10. However much is on record, every plan that still stands can be found, and withdrawn by a role
-    that may withdraw it. On the largest grid, that takes a server with 4 GB.
+    that may withdraw it. On the largest grid, that takes a server with 4 GB, or more if it's
+    restarted when it's already full.
 11. A revision happens whole or not at all. If it's refused, every plan keeps its room. If it's
     accepted, each new version is `approved`, and no plan that was `approved` goes on hold.
 12. If nothing has changed meanwhile, suggested changes are accepted, and leave on hold just the
-    plans that the suggestion named.
+    plans that the suggestion named. If they're too large for the server, they may be refused, and
+    then nothing is saved.
+13. A search of the protected areas only leaves rows out. Each row that it gives is just as in that
+    person's full list, in the same order, and comes once.
 
 ## Other rules that a user would notice
 - All cells have the same area, and a basin is only the land that's on the grid.
@@ -86,6 +92,9 @@ Questions 6 to 11 are settled, below.
 - Records keep their rows and columns when the map changes. A cell that no longer feeds a stream
   counts toward no basin.
 - Contractors may read everything but the reasons and the list of people, and change no records.
+- A search finds an area if its text is in the reason that the caller is shown, or in the name of a
+  stream that one of its cells feeds directly, on the map as it is now. Only A to Z match in either
+  case. An area that's wholly off the map is found by its reason alone.
 - The admin manages accounts, and otherwise sees what a contractor does. But they can give anyone
   any role, so they have to be trusted with the reasons too.
 - Inviting a name that hasn't joined yet, in any letter case, replaces its code and its role.
