@@ -15,6 +15,7 @@
 // 11. A revision is whole, and puts nothing on hold: `revisions.decide`, `State.rules` and
 //     `harm.no_revision_does_harm`.
 // 12. Suggested changes are accepted: `replan.a_suggestion_comes_true`.
+// 13. A search only leaves rows out: `listed` and `page_of_areas` in protection.stet.
 
 import cores
 import settings

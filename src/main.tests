@@ -402,6 +402,11 @@ test "nothing that a contractor is sent depends on why an area is protected" {
     }
 
     expect contractor.get("/protected-areas?limit=1&from={from}").json_at("next") == "null"
+
+    // Each of these is in just one of the two reasons, and "al" is in Salmon River too.
+    for text in ["burial", "eagles", "al"] {
+      worlds.also_get(["/protected-areas?q={text}", "/protected-areas?q={text}&limit=2"])
+    }
   })
 }
 
@@ -1098,5 +1103,131 @@ test "whatever fails, a revision is saved whole or not at all, and a retry doesn
     expect retry.status() == 201 and listed(planner.get("/disturbances")) == whole
     expect saved == whole
       or (first.end is not :status(201) and saved == [d, e].map(id => "{id} approved -"))
+  })
+}
+
+data Protected { nest: Text, cedar: Text, roost: Text, creek_bed: Text }
+
+// On README.md's map, the nest is on Creek, the roost is on both streams, and the rest on River.
+fn protect_four(council: TestClient) -> Protected {
+  Protected {
+    nest: protect(council, "[0,0]", "Eagle nest").text_at("id"),
+    cedar: protect(council, "[1,0],[1,1]", "Cedar bark gathering").text_at("id"),
+    roost: protect(council, "[0,4],[1,4]", roost_reason).text_at("id"),
+    creek_bed: protect(council, "[1,2]", "Old creek bed").text_at("id"),
+  }
+}
+
+const roost_reason = "Bald eagle roost by the creek, 100% closed"
+
+fn area_ids(reply: Reply) -> List<Text> {
+  expect reply.status() == 200
+  json.parse(reply.body).at("protected_areas").items().map<Text>(row => row.at("id").text())
+}
+
+// Returns the ids of the areas that a search finds, which have to fit on one page.
+fn found_by(person: TestClient, text: Str) -> List<Text> {
+  reply = person.get("/protected-areas?q={text.percent_encode()}")
+  expect reply.json_at("next") == "null"
+  area_ids(reply)
+}
+
+test "staff find areas by any part of a reason, in either case" {
+  with_server(() => {
+    Department { council, forester, .. } = readme_department()
+    Protected { nest, roost, .. } = protect_four(council)
+    for text in ["eagle", "EAGLE", "agl"] {
+      expect forester.get("/protected-areas?q={text}").json_at("protected_areas")
+        == "[\{\"id\":\"{nest}\",\"reason\":\"Eagle nest\",\"cell_count\":1},"
+          + "\{\"id\":\"{roost}\",\"reason\":\"{roost_reason}\",\"cell_count\":2}]"
+    }
+  })
+}
+
+test "an area is found by its cells' own streams, and not by those further down" {
+  with_server(() => {
+    Department { council, forester, contractor, .. } = readme_department()
+    Protected { nest, cedar, roost, creek_bed } = protect_four(council)
+    expect found_by(council, "creek") == [nest, roost, creek_bed]
+    for person in [forester, contractor] {
+      expect found_by(person, "river") == [cedar, roost, creek_bed]
+    }
+  })
+}
+
+test "a contractor or the admin never finds an area by its reason" {
+  with_server(() => {
+    Department { council, contractor, .. } = readme_department()
+    Protected { nest, roost, .. } = protect_four(council)
+    for person in [contractor, log_in("admin")] {
+      expect found_by(person, "eagle") == []
+      expect found_by(person, "creek") == [nest, roost]
+
+      // A `next` would give away that a later area has the word in its reason.
+      full_page = person.get("/protected-areas?q=creek&limit=2")
+      expect full_page.json_at("next") == "null" and not full_page.contains("reason")
+    }
+
+    expect anonymous().get("/protected-areas?q=creek").status() == 401
+  })
+}
+
+test "a search has no words or wildcards, and an empty one is the whole list" {
+  with_server(() => {
+    Department { council, ecologist, contractor, .. } = readme_department()
+    Protected { nest, cedar, roost, creek_bed } = protect_four(council)
+    expect found_by(ecologist, "eagle nest") == [nest]
+    expect found_by(ecologist, "%") == [roost]
+    for text in ["nest%20eagle", ".*"] {
+      nothing = ecologist.get("/protected-areas?q={text}")
+      expect nothing.status() == 200 and nothing.body == `{"protected_areas":[],"next":null}`
+    }
+
+    for person in [ecologist, contractor] {
+      expect found_by(person, "") == [nest, cedar, roost, creek_bed]
+      expect person.get("/protected-areas?q=").body == person.get("/protected-areas").body
+    }
+  })
+}
+
+test "in a search, any character but A to Z matches only itself" {
+  with_server(() => {
+    council = readme_department().council
+    spaced = protect(council, "[0,0]", "Élan [a+b]").text_at("id")
+    broken = protect(council, "[0,1]", "élan\nx/../y").text_at("id")
+    for text in [" ", "lan ", "ÉLAN", "[A+B]"] { expect found_by(council, text) == [spaced] }
+    for text in ["\n", "éLAN", "/../"] { expect found_by(council, text) == [broken] }
+    for text in ["elan", " élan", "a b", "\{a"] { expect found_by(council, text) == [] }
+  })
+}
+
+test "the pages of a search count only its matches" {
+  with_server(() => {
+    Department { council, forester, .. } = readme_department()
+    Protected { nest, roost, creek_bed, .. } = protect_four(council)
+    first = forester.get("/protected-areas?q=creek&limit=2")
+    expect area_ids(first) == [nest, roost]
+
+    second = forester.get("/protected-areas?q=creek&limit=2&from={first.text_at("next")}")
+    expect area_ids(second) == [creek_bed] and second.json_at("next") == "null"
+  })
+}
+
+test "a search goes by the map and the areas as they are now" {
+  with_server(() => {
+    Department { council, ecologist, forester, .. } = readme_department()
+    Protected { nest, roost, creek_bed, .. } = protect_four(council)
+    renamed =
+      `{"streams":[{"code":1,"name":"River"},{"code":2,"name":"Elk Fork","flows_into":"River"}],`
+        + `"grid":[[null,2,2,2,2],[1,1,1,1,1]]}`
+    expect ecologist.put("/map", renamed).status() == 204
+    expect found_by(forester, "elk") == [roost]
+    expect found_by(forester, "creek") == [roost, creek_bed]
+    expect found_by(forester, "eagle") == [nest, roost]
+
+    expect council.delete("/protected-areas/{roost}").status() == 204
+    kill()
+    start([])
+    expect found_by(forester, "eagle") == [nest]
   })
 }

@@ -3,6 +3,7 @@
 import error
 import server/http { SignedIn }
 import server/private_rows { Private }
+import ./area_search { Search }
 import ./basins
 import ./disturbances
 import ./proposals
@@ -15,7 +16,7 @@ import ./roles { Role }
 import ./state { State }
 
 // Every route that reads the forest's tables, with its inputs. The library's `page` is closed to
-// proofs, so the list of areas is here as its rows.
+// proofs, so the list of areas is here as its rows, each of which a search may leave out.
 pub type Read =
   | map
   | regrowth
@@ -25,7 +26,7 @@ pub type Read =
   | disturbance(Year, id: Text)
   | replan(this_year: Year, last_year: Year)
   | area(id: Text)
-  | listed_area(id: Text)
+  | listed_area(id: Text, searched_for: Text)
 
 type Reply =
   | map(drainage.StreamGrid)
@@ -36,6 +37,7 @@ type Reply =
   | entry(disturbances.Entry)
   | suggestion(replan.Suggestion)
   | area(protection.AreaView)
+  | listed_area(protection.AreaView?)
   | refusal(error.Error)
 
 fn reply_to(state: State, caller: SignedIn<Text>, asked: Read) -> Reply {
@@ -49,8 +51,10 @@ fn reply_to(state: State, caller: SignedIn<Text>, asked: Read) -> Reply {
     :disturbance(this_year, id) => :entry(disturbances.full_entry(state, this_year, id))
     :replan(this_year, last_year) => :suggestion(replan.suggest(state, this_year, last_year))
     :area(id) => :area(protection.full_view(state, caller, id))
-    :listed_area(id) =>
-      :area(protection.view(caller, id, error.found(state.protected_areas.get(id))))
+    :listed_area(id, text) => {
+      area = error.found(state.protected_areas.get(id))
+      :listed_area(protection.listed(caller, id, area, Search.of(state, text)))
+    }
   }
 }
 

@@ -6,6 +6,7 @@ import server/http { Created, Reply, Request, Response, SignedIn }
 import server/saved_state { Tx }
 import server/verbs { Verbs }
 import ./access
+import ./area_search { Search }
 import ./drainage { Cell }
 import ./records { ProtectedArea, Reason, Recorded, SentCells, Wanted }
 import ./roles { Role }
@@ -62,22 +63,35 @@ fn lift(caller: SignedIn<Text>, request: Request, id: Str) -> Response {
 // A list leaves out `cells`.
 pub data AreaView is Json { id: Text, reason: Text?, cell_count: Int, cells: List<Cell>? = none }
 
-pub fn view(caller: SignedIn<Text>, id: Str, area: ProtectedArea) -> AreaView {
+fn view(caller: SignedIn<Text>, id: Str, area: ProtectedArea) -> AreaView {
   AreaView { id, reason: access.reason_shown_to(caller, area.reason), cell_count: area.cells.size }
 }
 
+// Returns the area's row in this caller's list, or none if their search leaves it out.
+pub fn listed(caller: SignedIn<Text>, id: Str, area: ProtectedArea, search: Search?) -> AreaView? {
+  shown = view(caller, id, area)
+
+  // Only a reason that's shown is searched, or a contractor could learn one by guessing at it.
+  if search is some(asked) and not asked.finds(shown.reason, area.cells.value) { return none }
+  shown
+}
+
+data Filter is http.Query { q: Text = "" }
 data Areas { protected_areas: List<AreaView>, next: Text? }
 Areas is Json { writes_null = true }
 
-fn list(caller: SignedIn<Text>, request: Request, wanted: Wanted) -> Areas {
-  database.read(request, state => {
-    page = state.protected_areas.all().page<AreaView>(
-      wanted.from,
-      wanted.limit,
-      (id, area) => view(caller, id, area),
-    )
-    Areas { protected_areas: page.items, next: page.next }
-  })
+fn list(caller: SignedIn<Text>, request: Request, wanted: Wanted, filter: Filter) -> Areas {
+  database.read(request, state => page_of_areas(state, caller, wanted, filter.q))
+}
+
+fn page_of_areas(state: State, caller: SignedIn<Text>, wanted: Wanted, text: Str) -> Areas {
+  search = Search.of(state, text)
+  page = state.protected_areas.all().page<AreaView>(
+    wanted.from,
+    wanted.limit,
+    (id, area) => listed(caller, id, area, search),
+  )
+  Areas { protected_areas: page.items, next: page.next }
 }
 
 fn show(caller: SignedIn<Text>, request: Request, id: Str) -> AreaView {
