@@ -1231,3 +1231,88 @@ test "a search goes by the map and the areas as they are now" {
     expect found_by(forester, "eagle") == [nest]
   })
 }
+
+// Texts are spelled from a few pieces, so that they often match. The model of a search compares
+// those pieces, and shares nothing with the server's search.
+table Piece | text: Str | letter: Int {
+  small_a   | "a"       | 0
+  capital_a | "A"       | 0
+  small_e   | "é"       | 1
+  capital_e | "É"       | 2
+  percent   | "%"       | 3
+}
+
+type Spelling = List<Piece> where 1 <= it.size <= 4
+type Column = Int where 0 <= it < 4
+type Columns = List<Column> where 1 <= it.size <= 3
+data DrawnArea { columns: Columns, reason: Spelling }
+
+fn spelled(pieces: [Piece]) -> Text { pieces.map<Text>(piece => piece.text).join("") }
+
+fn occurs_in(whole: [Piece], wanted: [Piece]) -> Bool {
+  letters = wanted.map(piece => piece.letter)
+  for first in 0..whole.size {
+    if whole[first..].first_items(wanted.size).map(piece => piece.letter) == letters { return true }
+  }
+
+  false
+}
+
+// Returns a map of one row, in which stream 0 flows into stream 1.
+fn map_of_two(names: [Spelling], row: Str) -> Text {
+  (upper, lower) = (json.quote("{spelled(names[0])} 0"), json.quote("{spelled(names[1])} 1"))
+  """
+    \{"streams":[\{"code":0,"name":{upper},"flows_into":{lower}},\{"code":1,"name":{lower}}],
+    "grid":[[{row}]]}
+    """
+}
+
+// Follows a list of areas through its pages, each of which has to be full if another follows.
+fn area_rows(person: TestClient, query: Str, limit: Int) -> List<Text> {
+  var rows = List<Text>(), from = ""
+  loop {
+    reply = person.get("/protected-areas?limit={limit}&from={from}{query}")
+    page = json.parse(reply.body)
+    on_page = page.at("protected_areas").items().map<Text>(row => row.json())
+    expect from.is_empty() or not on_page.is_empty()
+    rows.extend(on_page)
+    from = page.at("next").opt_text() else return rows
+    expect on_page.size == limit
+  }
+}
+
+test "a search gives just the matching rows of that person's full list, in order and once" (
+  names: [Spelling; 2],
+  areas: [DrawnArea; 6],
+  text: [Piece; 2],
+) {
+  set_time_limit(5m)
+  with_server(() => {
+    (council, ecologist) = (joined("cal", :council), joined("eve", :ecologist))
+    expect ecologist.put("/map", map_of_two(names, "1,0,0,1")).status() == 204
+    for area in areas {
+      cells = area.columns.map(column => "[0,{column}]").join(",")
+      expect protect(council, cells, spelled(area.reason)).status() == 201
+    }
+
+    // Each stream now has the column of its number. The third feeds none, and the last is gone.
+    expect ecologist.put("/map?resize=true", map_of_two(names, "0,1,null")).status() == 204
+
+    for (person, is_staff) in [(ecologist, true), (log_in("admin"), false)] {
+      full_list = area_rows(person, "", 100)
+      for wanted in [text[..1], text[..]] {
+        var expected = List<Text>()
+        for position, area in areas {
+          if (is_staff and occurs_in(area.reason, wanted))
+              or area.columns.any(column => column < 2 and occurs_in(names[column], wanted)) {
+            expected.push(full_list[position])
+          }
+        }
+
+        for limit in [1, 2, 100] {
+          expect area_rows(person, "&q={spelled(wanted).percent_encode()}", limit) == expected
+        }
+      }
+    }
+  })
+}
