@@ -69,6 +69,14 @@ fn view(caller: SignedIn<Text>, id: Str, area: ProtectedArea) -> AreaView {
 
 // Returns the area's row in this caller's list, or none if their search leaves it out.
 pub fn listed(caller: SignedIn<Text>, id: Str, area: ProtectedArea, search: Search?) -> AreaView? {
+  claim if result is some(row) { row.id == id }
+  spec row = view(caller, id, area)
+  claim if search is some(asked) and not asked.matches(row.reason, area.cells.value) {
+    result is none
+  } else {
+    result == row
+  }
+
   shown = view(caller, id, area)
 
   // Only a reason that's shown is searched, or a contractor could learn one by guessing at it.
@@ -81,16 +89,29 @@ data Areas { protected_areas: List<AreaView>, next: Text? }
 Areas is Json { writes_null = true }
 
 fn list(caller: SignedIn<Text>, request: Request, wanted: Wanted, filter: Filter) -> Areas {
-  database.read(request, state => page_of_areas(state, caller, wanted, filter.q))
+  database.read(request, state => page_of_areas(state, caller, wanted, Search.of(state, filter.q)))
 }
 
-fn page_of_areas(state: State, caller: SignedIn<Text>, wanted: Wanted, text: Str) -> Areas {
-  search = Search.of(state, text)
+fn page_of_areas(state: State, caller: SignedIn<Text>, wanted: Wanted, search: Search?) -> Areas {
+  // Each row is the caller's view of a stored area, whatever they searched for.
+  claim every shown in result.protected_areas {
+    state.protected_areas.row(shown.id) is some(area)
+      and shown == view(caller, shown.id, area)
+      and if search is some(asked) { asked.matches(shown.reason, area.cells.value) }
+  }
+
   page = state.protected_areas.all().page<AreaView>(
     wanted.from,
     wanted.limit,
     (id, area) => listed(caller, id, area, search),
   )
+  prove every shown in page.items {
+    any id: Text {
+      state.protected_areas.row(id) is some(area)
+        and identical(listed(caller, id, area, search), some(shown))
+    }
+  }
+
   Areas { protected_areas: page.items, next: page.next }
 }
 
