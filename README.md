@@ -81,6 +81,28 @@ read the changes before you send them. They're judged afresh, so after a 409, as
 needs other cells, or to be withdrawn. One whose year has begun can't be revised, and only an
 ecologist may withdraw it.
 
+### Finding a protected area
+This also goes on from the first session:
+
+```sh
+call $cal POST /protected-areas '{"cells":[[0,4]], "reason":"Eagle nest"}'
+call $cal POST /protected-areas '{"cells":[[1,4]], "reason":"Old creek bed"}'
+
+call $fay GET '/protected-areas?q=eagle%20nest'
+# {"protected_areas":[{"id":"…","reason":"Eagle nest","cell_count":1}],"next":null}
+call $fay GET '/protected-areas?q=creek'
+# Both areas: the first by its stream, and the second by its reason.
+```
+
+An area matches if the text is anywhere in its reason, or in the name of a stream that one of its
+cells feeds. That's the cell's own stream on the map as it is now, and not those further down. The
+letters A to Z match in either case, and every other character only itself, so there are no
+wildcards or separate words. As in any URL, write `%` as `%25`, `+` as `%2B` and `&` as `%26`. An
+empty `q` gives the whole list. `limit` counts matches, and the next page needs the same `q`.
+
+**Contractors and the admin find areas by their streams alone,** since a match would tell them what
+a reason says. Their `?q=eagle` finds nothing here, though the nest is protected.
+
 ### Backups
 **A data folder whose journal has been cut short can start without a warning, and without its last
 approvals.** Their room would then be given out again. That happens if the folder has no
@@ -111,7 +133,7 @@ ecologists and foresters, and "everyone" is anyone who is signed in.
 | `GET /map`, `GET /regrowth` | everyone | The same |
 | `PUT /caps/:stream`, `DELETE` | council | The `percent` of the stream's basin that may be open |
 | `POST /protected-areas`, `DELETE …/:id` | council | `cells` and a `reason` |
-| `GET /protected-areas`, `GET …/:id` | everyone | Where they are, and for staff, why |
+| `GET /protected-areas`, `GET …/:id` | everyone | Where they are, and for staff, why. `?q=` searches the list |
 | `POST /proposals` | forester | `year`, `cells` and a `kind` of `harvest` (the default) or `road`. It's 201 and approved, or 409 |
 | `POST /checks` | everyone | The same, but it saves nothing, and gives any verdict with 200 |
 | `POST /fires` | staff | `year` and `cells` |
@@ -155,6 +177,9 @@ The repeat gets the first reply, even if the work has since been withdrawn or pu
 The grid may have a million cells and 10,000 streams, a table 300 years, and a request 32 MiB. On
 that grid with 20,000 past harvests, a proposal took under 0.1 s. When every cell had a history of
 its own and plans ran a century ahead, it took 3 to 7 s, during which other writes wait.
+
+A search of 2,000 protected areas of 100 cells each took 0.01 s on that grid, and 0.2 s with another
+100 areas of a million cells each.
 
 Time and memory grow with the records that haven't yet regrown to 0%. If those overlap some 15 deep
 on a million cells, with no two cells alike, a proposal gets 413, and a check, a plan's status and
@@ -231,9 +256,12 @@ These are proved, cell by cell from the stored map, tables and records:
   whatever the caps and the protected areas say.
 - A record that still stands is withdrawn exactly when a forester asks before its year, or an
   ecologist from its year on. That takes no projection.
+- A search matches an area exactly when its text is in the reason that the caller is shown, or in
+  the name of one of its cells' own streams. Each row on a page is such a match, and is just as that
+  person would see it without a search.
 - For anyone but staff, changing an area's reason changes no check, suggestion, basin, disturbance,
-  map, table or area that they ask for, and no refusal of those. One function can read a stored
-  reason, and it only does so for staff.
+  map, table or area that they ask for, no refusal of those, and not whether their search matches an
+  area. One function can read a stored reason, and it only does so for staff.
 
 These are proved of every route, and also checked on every change:
 
@@ -262,8 +290,10 @@ These are only tested:
 - That every map that makes sense is accepted and reads back, and that each stream can be capped.
 - The exact `open_percent` of a basin. It's proved to be over the cap just when the basin is.
 - That a list leaves out no row that was asked for, so that every plan can be found.
-- That the order and the pages of the list of areas don't depend on a reason. Each row of that list
-  is proved not to.
+- That a search's pages have every match once, in the order of the full list, and that what staff
+  are shown and can search is the reason that the council sent.
+- That the order and the pages of a contractor's list of areas, with or without a search, don't
+  depend on a reason. Each row of that list is proved not to.
 - That each route refuses the wrong roles, in words that don't depend on a reason.
 - That approvals outlast crashes, that a crash can't leave half of a revision, and that proposals
   and revisions at the same moment can't share the same room.
@@ -273,5 +303,5 @@ These are only tested:
   slow/full_store.py, and that of replanning on the slowest grid is slow/largest_replan.py. Both are
   run by hand.
 
-The claims could misread the rules, so verdicts, rooms, holds, revisions and suggestions are also
-compared with a separate model, on small generated maps.
+The claims could misread the rules, so verdicts, rooms, holds, revisions, suggestions and searches
+are also compared with separate models, on small generated maps.
