@@ -223,78 +223,95 @@ Past any of those limits, go by each plan's `basins` and by `POST /checks`, and 
 at a time. A revision that only withdraws takes no projection.
 
 ## What's proved, and what's only tested
-These are proved, cell by cell from the stored map, tables and records:
+These are proved, cell by cell from the stored map, tables, caps and records.
 
+**Maps and basins**
 - A map that's accepted has just the streams and the cells that were sent. Each basin is just the
-  cells whose streams lead to its own by `flows_into`. No route can store a map of any other kind,
-  or leave a cap on a stream that isn't on the map.
+  cells whose streams lead to its own by `flows_into`, and every cap is on a stream of the map.
+- A cell counts as the sum of its disturbances, up to a fully cleared cell. That this limit is
+  exactly 100% is only tested.
+- In `GET /basins`, the open area, the peak and the room are right, and `open_percent` is over the
+  cap just when the basin is. Its exact value is only tested.
+
+**Proposals**
 - A forester's proposal, for a year that may be planned and cells that feed a stream, is approved
   exactly when it avoids the protected cells, and every capped basin downstream stays within its cap
   in that year and every later one. It's then saved as it was sent, and otherwise nothing is saved.
   A check gives the same answer.
-- No route can approve work that wasn't allowed just before that change, other than a plan's new
-  version, which has no hold just after it.
+- No route can get around that: when work is approved, it's clear of the protected cells and fits
+  every cap downstream.
 - No proposal or revision takes any stream over its cap in any year, or further over it.
+- The room in an answer, or in a plan's `basins`, is the least that's left in any year from the
+  work's on.
+- The first year in an answer fits, and no earlier one does, back to the year asked for. If work is
+  over a cap and gets no first year, no year fits up to 100 years from now.
+
+**Revisions and suggestions**
 - A forester's revision that passes the checks under Routes is accepted exactly when, with its plans
-  taken off, each new version fits in turn. Its plans are then withdrawn, each new version is saved
-  as it was sent and is `approved`, no other record changes, and no plan that was `approved` goes on
-  hold. If it's refused, nothing is saved.
+  taken off, each new version fits in turn. If it's refused, nothing is saved.
+- An accepted revision withdraws its plans and saves each new version as it was sent, as `approved`.
+  No other record changes, and no plan that was `approved` goes on hold.
 - A suggestion only puts off or withdraws plans for later years whose hold is `over_cap`. If nothing
-  has changed meanwhile, its changes, if it has any, are accepted, and leave on hold just the plans
-  that it named. That supposes that no fire is on record as approved, which no route can save.
-- A cell never counts as more than fully cleared, or as less than any one of its disturbances.
-- The room in an answer is the least that's left in any year from the work's on. So is the room
-  in a plan's `basins`. The areas in cells, the peak and the room in `GET /basins` are right too.
-- The first year in an answer fits, and none does between the year asked for and that one. If
-  there's no first year for work that's over a cap, none fits up to the planning limit.
+  has changed meanwhile, any changes that it gives are accepted, and leave on hold just the plans
+  that it named. Which plans stay, which years the rest get, and that a plan is withdrawn only when
+  no year fits, are only tested.
+
+**Records**
 - Each status and hold that's shown is right. Work is `approved` exactly when it was approved, isn't
   withdrawn or past, avoids the protected cells, still feeds streams, and no cap downstream is
   broken in its year or a later one.
-- Only work that's approved or on hold is shown as `planned`, and only in the list that asks for
-  that. No projection is made for that list, or for those of past, observed or withdrawn records.
+- Only work that's approved or on hold is shown as `planned`, and only in the list that asks for it.
 - A fire is recorded exactly when staff send it, its year has begun and its cells are on the grid,
   whatever the caps and the protected areas say.
 - A record that still stands is withdrawn exactly when a forester asks before its year, or an
-  ecologist from its year on. That takes no projection.
+  ecologist from its year on.
+- Recording a fire, withdrawing a record, and listing what's `planned`, `past`, `observed` or
+  `withdrawn` make no projection, so they can't fail for having too much to project.
+
+**Protected areas**
 - A search matches an area exactly when its text is in the reason that the caller is shown, or in
-  the name of one of its cells' own streams. Each row on a page is such a match, and is just as that
-  person would see it without a search.
-- For anyone but staff, changing an area's reason changes no check, suggestion, basin, disturbance,
-  map, table or area that they ask for, no refusal of those, and not whether their search matches an
-  area. One function can read a stored reason, and it only does so for staff.
+  the name of one of its cells' own streams, with A to Z in either case. Each row on a page is such
+  a match, and is just as that person would see it without a search.
+- Only staff are shown a reason. For anyone else, changing an area's reason changes no check,
+  suggestion, basin, disturbance, map, table or area that they ask for, and no refusal of those. Nor
+  does it change whether their search matches that area.
 
 These are proved of every route, and also checked on every change:
 
 - Only the council changes caps and protected areas, and only ecologists the grid and the tables.
   A new map keeps every capped stream.
-- No new table is in fractions: each has an entry above 1.
+- Each new regrowth table begins above 1, so it can't be wholly in fractions. One such as
+  `[100, 0.6, 0.2]` is still accepted, and all of its entries are read as percents.
 - A disturbance is never deleted or rewritten. Work isn't approved for a past year, and nothing is
   observed in a future one. Once a disturbance's year has begun, only an ecologist withdraws it.
 - A plan's new version and the one that it replaces name each other, so neither is saved alone.
 
 ### Where the proofs stop
-They trust the library's store and sign-in, and say nothing of a request that panics or reaches a
-limit, or of how long a reply takes. That the stored map is sound is proved from an empty server on.
-It isn't checked of data that an earlier version saved, or that was put there in another way.
+- They take each caller's role as given, and trust the library's store and sign-in. The admin can
+  give anyone any role, and so can get at the reasons.
+- They say nothing of a request that panics or reaches a limit under Sizes, or of how long a reply
+  takes. A repeat with the same `Idempotency-Key` gets the first reply, and isn't judged again.
+- They suppose that all the data was saved by this version's routes. What an earlier version saved,
+  or what was put there in another way, isn't checked for faults such as a wrong basin.
 
-These are only tested:
+Besides what's named above, these are only tested:
 
-- That each handler passes on the request, the caller and the time, and sends the reply as JSON with
-  the right HTTP status. That includes all of what the routes for caps, tables, past work,
-  withdrawals and lifting an area save, beyond the rules above.
-- That a suggestion follows its two rounds: which plans stay, which years the rest get, which are
-  withdrawn, and the order of both of its lists.
-- Which refusal a revision gets, which plan a 409 names, and that reply's first year and rooms. That
-  new versions are listed in the order sent, and that a plan's `basins` are in a check's order.
-- That the year changes at midnight UTC.
-- That every map that makes sense is accepted and reads back, and that each stream can be capped.
-- The exact `open_percent` of a basin. It's proved to be over the cap just when the basin is.
-- That a list leaves out no row that was asked for, so that every plan can be found.
-- That a search's pages have every match once, in the order of the full list, and that what staff
-  are shown and can search is the reason that the council sent.
-- That the order and the pages of a contractor's list of areas, with or without a search, don't
-  depend on a reason. Each row of that list is proved not to.
+- That only the admin invites people and changes roles, and that each person gets the role that was
+  sent.
 - That each route refuses the wrong roles, in words that don't depend on a reason.
+- That each route passes the request, the caller and the time to the proved code, and sends the
+  reply as JSON with the right HTTP status.
+- That maps, caps, tables, past work and reasons are saved as they were sent, and that withdrawing a
+  record or lifting an area changes nothing else.
+- That every map that makes sense is accepted, and that each stream can be capped.
+- That the year changes at midnight UTC.
+- Which refusal a revision gets, which plan a 409 names, and that reply's first year and rooms.
+- The order of a suggestion's two lists, of a revision's new versions and of a plan's `basins`.
+- That a list or a search has every row that was asked for, once and in order, so that every plan
+  and every matching area can be found.
+- That staff are shown each reason, and can search it.
+- That the order and the pages of a contractor's list of areas, with or without a search, don't
+  depend on a reason.
 - That approvals outlast crashes, that a crash can't leave half of a revision, and that proposals
   and revisions at the same moment can't share the same room.
 - That a backup can be restored, and that tables which were saved in fractions, and plans from
