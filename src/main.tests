@@ -1316,3 +1316,28 @@ test "a search gives just the matching rows of that person's full list, in order
     }
   })
 }
+
+test "a fire or past work with a mistyped year is refused, and one from 1800 on is recorded" {
+  with_server(() => {
+    Department { ecologist, forester, contractor, .. } = replanning_department()
+    burned = "[0,0],[0,1],[0,2]"
+    for year in [27, 1027, 1799, 0, -27] {
+      fire = forester.post("/fires", at(year, burned))
+      harvest = ecologist.post("/history", kind_at("harvest", year, burned))
+      for refused in [fire, harvest] {
+        expect refused.status() == 400 and refused.text_at("error") == "bad_year"
+        expect refused.text_at("message").contains("1800")
+      }
+    }
+
+    expect forester.get("/disturbances").int_at("disturbances.size") == 0
+    expect contractor.post("/fires", at(27, burned)).status() == 403
+    for year in [1800, 2027] {
+      expect forester.post("/fires", at(year, burned)).status() == 201
+    }
+
+    refused = forester.post("/proposals", at(2028, "[1,0],[1,1],[1,2]"))
+    expect refused.status() == 409 and refused.int_at("first_year") == 2030
+    expect refused.json_at("basins.0.room_cells") == "-3.0000"
+  })
+}
