@@ -489,6 +489,15 @@ pub State is saved_state.Stored {
     )
     proved require kept_records
 
+    // Otherwise open ground would count as regrown. Records from before this rule stay.
+    are_recent = disturbances.all_changes(before.disturbances, (_, was, row) => match (was, row) {
+      (none, some(added)) if added.basis is :observed => added.mark.year >= 1800
+      else => true
+    })
+
+    kept_years = tx.keeps_rule("no new fire or past work is dated before 1800", are_recent)
+    proved require kept_years
+
     // Otherwise half of a revision could be saved.
     are_linked = disturbances.all_changes(
       before.disturbances,

@@ -47,6 +47,17 @@ test "staff record fires, and only ecologists record work that wasn't approved" 
     == [:ecologist]
 }
 
+test "nobody records anything before 1800, but what's saved can be withdrawn" {
+  (kind, year) = (each(regrowth.Kind.all), each(1, 1799, 1800))
+  record = Mark { kind, year }
+  adders = allowed_roles(State {}, state => state.add_observed("1", record, [(0, 0)], signed()))
+  expect adders.is_empty() == (year < 1800)
+
+  var saved = State {}
+  saved.add_observed("1", record, [(0, 0)], signed())
+  expect allowed_roles(saved, state => state.withdraw("1", signed())) == [:ecologist]
+}
+
 test "nobody rewrites or deletes a disturbance" {
   var before = State {}
   observe(edit before, :fire)
