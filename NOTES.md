@@ -62,6 +62,8 @@ Questions 6 to 13 are settled, below.
     then nothing is saved.
 13. A search of the protected areas only leaves rows out. Each row that it gives is just as in that
     person's full list, in the same order, and comes once.
+14. No fire or past work is recorded for a year before 1800. Any that's already saved stays, and can
+    be withdrawn.
 
 ## Other rules that a user would notice
 - All cells have the same area, and a basin is only the land that's on the grid.
@@ -82,8 +84,8 @@ Questions 6 to 13 are settled, below.
 - A new version may have the year and the cells of the old one, or be moved to an earlier year. The
   cells that it keeps have to feed a stream, just as new ones do.
 - A revision's forester is recorded as withdrawing each old version and proposing each new one.
-- Fires and past work may be of this year or earlier, and are recorded whatever the caps and the
-  protected areas say.
+- Fires and past work may be of any year from 1800 to this one, and are recorded whatever the caps
+  and the protected areas say.
 - Proposed cells have to feed a stream. Other cells only have to be inside the grid.
 - A cap belongs to its stream's name. A map that leaves out a capped stream is refused, as is one
   whose streams flow in a circle or that has a basin with no land.

@@ -153,6 +153,12 @@ A table's entries are percents, with 100 for fully open, and not fractions. `PUT
 0. Tables that were saved before this rule apply until they're replaced, so if you have older data,
 look at `GET /regrowth`.
 
+A fire or past work gets 400 `bad_year` if its year is before 1800, or still to come. **A wrong year
+from 1800 on can't be caught:** a fire of 2027 that's sent as 1927 counts as long regrown, and its
+room is given out. Records that were saved with a year before 1800 stay, so if you have older data,
+look through `GET /disturbances?status=observed`. An ecologist withdraws a wrong one, and it's then
+sent again with the right year.
+
 An answer's `verdict` is `fits`, `over_cap` or `protected`. Its `basins` are the capped ones
 downstream, each with the `room_cells` that the work would leave in its `tightest_year`.
 
@@ -261,8 +267,8 @@ These are proved, cell by cell from the stored map, tables, caps and records.
   withdrawn or past, avoids the protected cells, still feeds streams, and no cap downstream is
   broken in its year or a later one.
 - Only work that's approved or on hold is shown as `planned`, and only in the list that asks for it.
-- A fire is recorded exactly when staff send it, its year has begun and its cells are on the grid,
-  whatever the caps and the protected areas say.
+- A fire is recorded exactly when staff send it, its year is from 1800 to this one and its cells are
+  on the grid, whatever the caps and the protected areas say.
 - A record that still stands is withdrawn exactly when a forester asks before its year, or an
   ecologist from its year on.
 - Recording a fire, withdrawing a record, and listing what's `planned`, `past`, `observed` or
@@ -282,8 +288,9 @@ These are proved of every route, and also checked on every change:
   A new map keeps every capped stream.
 - Each new regrowth table begins above 1, so it can't be wholly in fractions. One such as
   `[100, 0.6, 0.2]` is still accepted, and all of its entries are read as percents.
-- A disturbance is never deleted or rewritten. Work isn't approved for a past year, and nothing is
-  observed in a future one. Once a disturbance's year has begun, only an ecologist withdraws it.
+- A disturbance is never deleted or rewritten. Work isn't approved for a past year, and no new fire
+  or past work is of a future year or one before 1800. Once a disturbance's year has begun, only an
+  ecologist withdraws it.
 - A plan's new version and the one that it replaces name each other, so neither is saved alone.
 
 ### Where the proofs stop

@@ -23,7 +23,13 @@ pub fn add_routes(edit router: http.Router<Text>) {
   router.write("POST /disturbances/:id/withdraw", withdraw)
 }
 
-data NewFire is Json { year: Year, cells: SentCells }
+// A year before this is taken to be mistyped, as 27 for 2027. Saved records may still have one.
+const earliest_year = 1800
+
+// This has no lower bound, so that `record` refuses every year that's too early in the same words.
+type SentYear = Int where it <= 9999
+
+data NewFire is Json { year: SentYear, cells: SentCells }
 
 fn record_fire(caller: SignedIn<Text>, request: Request, fire: NewFire) -> Response {
   database.write(request, caller, (state, tx) => save_fire(edit state, edit tx, fire))
@@ -33,7 +39,7 @@ fn save_fire(edit state: State, edit tx: Tx, fire: NewFire) -> Response {
   // These are the only grounds for refusing a fire, so no cap or protected area is one.
   claim succeeds
     == ([Role.council.rank, Role.ecologist.rank, Role.forester.rank].has(old tx.role)
-      and fire.year <= records.year_of(old tx.now)
+      and 1800 <= fire.year <= records.year_of(old tx.now)
       and fire.cells.all(cell => (old state).drainage().has(cell)))
   claim if succeeds {
     result.status == 201
@@ -44,24 +50,25 @@ fn save_fire(edit state: State, edit tx: Tx, fire: NewFire) -> Response {
   claim never uses State.forest
 
   access.permit(tx.role, :record_fires)
-  record(edit state, edit tx, Mark { kind: :fire, year: fire.year }, fire.cells)
+  record(edit state, edit tx, :fire, fire.year, fire.cells)
 }
 
-data PastWork is Json { kind: Kind, year: Year, cells: SentCells }
+data PastWork is Json { kind: Kind, year: SentYear, cells: SentCells }
 
 // Foresters can't use this, or it would be a way around the caps.
 fn record_past_work(caller: SignedIn<Text>, request: Request, past: PastWork) -> Response {
   database.write(request, caller, (state, tx) => {
     access.permit(tx.role, :correct_history)
-    record(edit state, edit tx, Mark { kind: past.kind, year: past.year }, past.cells)
+    record(edit state, edit tx, past.kind, past.year, past.cells)
   })
 }
 
-fn record(edit state: State, edit tx: Tx, mark: Mark, cells: [Cell]) -> Response {
-  error.check(mark.year <= records.year_of(tx.now), "that year is still to come", code: "bad_year")
+fn record(edit state: State, edit tx: Tx, kind: Kind, year: SentYear, cells: [Cell]) -> Response {
+  error.check(year >= earliest_year, "the year can't be before {earliest_year}", code: "bad_year")
+  error.check(year <= records.year_of(tx.now), "that year is still to come", code: "bad_year")
   state.drainage().check_on_grid(cells)
   id = tx.new_id()
-  state.add_observed(id, mark, records.distinct(cells), records.signature(tx))
+  state.add_observed(id, Mark { kind, year }, records.distinct(cells), records.signature(tx))
   Created(Recorded { id }).respond()
 }
 

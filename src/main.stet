@@ -16,6 +16,7 @@
 //     `harm.no_revision_does_harm`.
 // 12. Suggested changes are accepted: `replan.a_suggestion_comes_true`.
 // 13. A search only leaves rows out: `listed` and `page_of_areas` in protection.stet.
+// 14. No new record is from before 1800: `record` in disturbances.stet, and `State.rules`.
 
 import cores
 import settings
