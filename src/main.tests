@@ -1341,3 +1341,50 @@ test "a fire or past work with a mistyped year is refused, and one from 1800 on 
     expect refused.json_at("basins.0.room_cells") == "-3.0000"
   })
 }
+
+// Restarts the server with this admin in its settings.
+fn start_with_admin(name: Str) {
+  start(["ADMIN_NAME={name}", "ADMIN_PASSWORD={name}'s long password"])
+}
+
+fn path_of(name: Str) -> Text {
+  "/people/{try_log_in(name, "{name}'s long password").text_at("id")}"
+}
+
+const as_contractor = `{"role":"contractor"}`
+
+test "a later admin can remove or demote an earlier one, and gains nothing else" {
+  with_server(() => {
+    expect protect(replanning_department().council, "[0,4]", "eagle nest").status() == 201
+    first = log_in("admin")
+    start_with_admin("ada")
+    (ada, first_path, ada_path) = (log_in("ada"), path_of("admin"), path_of("ada"))
+    people = ada.get("/people")
+    for (position, name) in [(0, "admin"), (5, "ada")] {
+      expect people.text_at("people.{position}.name") == name
+      expect people.text_at("people.{position}.role") == "admin"
+    }
+
+    for caller in [first, ada] {
+      expect caller.delete(ada_path).status() == 403
+      expect caller.put("{ada_path}/role", as_contractor).status() == 403
+    }
+
+    expect ada.put("/caps/River", `{"percent":100}`).status() == 403
+    areas = ada.get("/protected-areas")
+    expect areas.int_at("protected_areas.size") == 1 and not areas.contains("eagle")
+    expect invite(ada, "third", :admin).status() == 400
+    expect ada.put("{path_of("con")}/role", `{"role":"admin"}`).status() == 400
+    expect invite(ada, "admin", :contractor).text_at("error") == "taken"
+
+    expect ada.delete(first_path).status() == 204
+    expect first.get("/map").status() == 401
+    expect try_log_in("admin", "admin's long password").status() == 401
+    start_with_admin("admin")
+    expect try_log_in("admin", "admin's long password").status() == 401
+
+    start_with_admin("bo")
+    expect log_in("bo").put("{ada_path}/role", as_contractor).status() == 204
+    expect ada.get("/people").status() == 403
+  })
+}
