@@ -1388,3 +1388,71 @@ test "a later admin can remove or demote an earlier one, and gains nothing else"
     expect ada.get("/people").status() == 403
   })
 }
+
+// Admins are numbered in the order that the settings add them.
+type AdminNumber = Int where 0 <= it <= 4
+
+type AdminStep =
+  | add
+  | restart_as(AdminNumber)
+  | demote(AdminNumber, AdminNumber)
+  | remove(AdminNumber, AdminNumber)
+
+type Standing = admin | demoted | removed
+data Appointee { name: Text, client: TestClient, path: Text, standing: Standing = :admin }
+
+fn appoint(name: Str) -> Appointee {
+  start_with_admin(name)
+  Appointee { name, client: log_in(name), path: path_of(name) }
+}
+
+// The status that's due when one of these people demotes or removes another, or themselves.
+fn status_due(people: [Appointee], by: Int, whom: Int) -> Int {
+  match (people[by].standing, people[whom].standing) {
+    (:removed, _) => 401
+    (:demoted, _) => 403
+    (:admin, :removed) => 404
+    (:admin, :demoted) => 204
+    (:admin, :admin) => if whom < by { 204 } else { 403 }
+  }
+}
+
+test "an admin can shut out just those before them, and no restart lets one back in" (
+  steps: List<AdminStep>,
+) {
+  set_time_limit(5m)
+  with_server(() => {
+    var people: List<Appointee> = [appoint("admin"), appoint("admin1")]
+    for step in steps {
+      match step {
+        :add => people.push(appoint("admin{people.size}"))
+        :restart_as(number) => start_with_admin(people[number % people.size].name)
+        :demote(one, other) | :remove(one, other) => {
+          (by, whom) = (one % people.size, other % people.size)
+          (caller, path) = (people[by].client, people[whom].path)
+          (reply, standing) = if step is :remove(_, _) {
+            (caller.delete(path), Standing.removed)
+          } else {
+            (caller.put("{path}/role", as_contractor), Standing.demoted)
+          }
+
+          expect reply.status() == status_due(people, by, whom)
+          if reply.status() == 204 { people[whom].standing = standing }
+        }
+      }
+    }
+
+    for Appointee { name, client, standing, .. } in people {
+      expect client.get("/people").status() == match standing {
+        :admin => 200
+        :demoted => 403
+        :removed => 401
+      }
+
+      expect client.put("/regrowth", readme_tables).status()
+        == if standing is :removed { 401 } else { 403 }
+      expect try_log_in(name, "{name}'s long password").status()
+        == if standing is :removed { 401 } else { 200 }
+    }
+  })
+}
