@@ -21,6 +21,9 @@ Questions 6 to 13 are settled, below.
     lets everyone search, and says that an area matches by its reason. But then `?q=eagle` would tell
     a contractor which areas have eagles, and more guesses would spell out any reason. Rule 6 is
     kept, so they find areas by the names of streams alone.
+15. **Should an admin's unused invitations end when they're removed?** They don't, since the people
+    who were invited would lose their codes too. But the admin may have kept a code, and could join
+    with it. So README.md's steps end with checking the list of people, and replacing those codes.
 
 ### Settled by the owner
 6. **A table has to begin above 1,** which rules out fractions. One that's already saved applies
@@ -64,6 +67,8 @@ Questions 6 to 13 are settled, below.
     person's full list, in the same order, and comes once.
 14. No fire or past work is recorded for a year before 1800. Any that's already saved stays, and can
     be withdrawn.
+15. A removed admin can do nothing more, and no admin can remove or demote a later one, or
+    themselves. The accounts and invitations that they made stay (question 15).
 
 ## Other rules that a user would notice
 - All cells have the same area, and a basin is only the land that's on the grid.

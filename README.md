@@ -103,6 +103,25 @@ empty `q` gives the whole list. `limit` counts matches, and the next page needs 
 **Contractors and the admin find areas by their streams alone,** since a match would tell them what
 a reason says. Their `?q=eagle` finds nothing here, though the nest is protected.
 
+### Replacing an admin
+Admins come only from the settings. Each one who's added may remove any earlier admin, or give them
+another role, and gets 403 for doing either to themselves or to a later one. **Changing
+`ADMIN_PASSWORD` changes nobody's password,** since it's only read to add a new admin. An admin
+changes their own by `POST /password`. To shut out one who has left, or whose password was stolen:
+
+1. Restart the server with a new `ADMIN_NAME` and a new `ADMIN_PASSWORD`. The name has to be one that
+   isn't in the list of people, and has never been in the settings, or nobody is added.
+2. Log in as the new admin, and find the earlier one's `id` by `GET /people`.
+3. Send `DELETE /people/:id`. Their tokens and password stop working at once, and a restart with the
+   old settings doesn't bring them back. If they're staying on, use `PUT /people/:id/role` instead.
+4. **Check the list of people,** by `GET /people`, since the accounts, roles and invitations that they
+   gave still work. Remove anyone who shouldn't be there, and put any wrong role right. Invite again
+   each person whose `has_joined` is false, which ends the old code. If someone has joined but can't
+   log in, another person may have used their code, so remove them and invite them again.
+
+Admins who were added by a version from before this rule can't remove each other, so add a new one
+for that. Such a version can't list the people once a newer admin has been added.
+
 ### Backups
 **A data folder whose journal has been cut short can start without a warning, and without its last
 approvals.** Their room would then be given out again. That happens if the folder has no
@@ -144,7 +163,7 @@ ecologists and foresters, and "everyone" is anyone who is signed in.
 | `GET /replan` | everyone | Suggested `changes`, and the plans that would be `still_on_hold` |
 | `GET /basins` | everyone | What's open in each basin this year or in `?year=`, and its peak and room from then on |
 | `POST /people`, `GET /people` | admin | `name` and `role`. The reply's `code` is for that person, and works once within a week |
-| `PUT /people/:id/role`, `DELETE /people/:id` | admin | Changes a `role`, or removes an account |
+| `PUT /people/:id/role`, `DELETE /people/:id` | admin | Changes a `role`, or removes an account, including an earlier admin's |
 | `POST /join`, `POST /login` | anyone | `code` and `password`, or `name` and `password`. A login gives a bearer `token` |
 | `POST /password`, `POST /logout` | everyone | The first takes `old_password` and `new_password` |
 
@@ -305,6 +324,7 @@ Besides what's named above, these are only tested:
 
 - That only the admin invites people and changes roles, and that each person gets the role that was
   sent.
+- That an admin can remove or demote just the earlier ones, and that a removed one stays out.
 - That each route refuses the wrong roles, in words that don't depend on a reason.
 - That each route passes the request, the caller and the time to the proved code, and sends the
   reply as JSON with the right HTTP status.

@@ -37,7 +37,13 @@ fn list_people(_: Staff<Text>) -> People {
   People { people: database.members().list().items.map(person) }
 }
 
-// One admin can't remove another, so admins come only from the server's settings.
+// Adds the admin whom the settings name, unless they've named them before.
+pub fn add_admin_from_settings() {
+  rank = roles.next_admin_rank(database.members().list().items.map(member => member.role))
+  members.add_admin_from_env("ADMIN_NAME", "ADMIN_PASSWORD", database, rank)
+}
+
+// Admins come only from the server's settings, so one who is leaving can't appoint another.
 fn rank_to_give(role: Role) -> Int {
   error.check(role is not :admin, "an admin can only be added in the server's settings")
   role.rank

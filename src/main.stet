@@ -17,6 +17,8 @@
 // 12. Suggested changes are accepted: `replan.a_suggestion_comes_true`.
 // 13. A search only leaves rows out: `listed` and `page_of_areas` in protection.stet.
 // 14. No new record is from before 1800: `record` in disturbances.stet, and `State.rules`.
+// 15. Only a later admin shuts one out: `roles.next_admin_rank`, and `members.as_staff` in
+//     accounts.stet.
 
 import cores
 import settings
@@ -82,7 +84,7 @@ fn main() {
   // A revision is one change, which writes the cells of every plan that it names.
   store_options = saved_state.Options { max_change_bytes: system.no_limit }
   with saved_state.Store = database.open(store_options) {
-    members.add_admin_from_env("ADMIN_NAME", "ADMIN_PASSWORD", database, Role.admin.rank)
+    accounts.add_admin_from_settings()
     cores.each(config.core_count(port), _ => {
       http.serve(
         host,

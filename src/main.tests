@@ -1456,3 +1456,48 @@ test "an admin can shut out just those before them, and no restart lets one back
     }
   })
 }
+
+test "an admin who's being removed can't strike back, or invite anyone unseen" {
+  with_server(() => {
+    (first, ada) = (appoint("admin"), appoint("ada"))
+    [removal, revenge, invitation] = simulate(
+      only: [],
+      () => tasks.map_index(3, turn => match turn {
+        0 => ada.client.delete(first.path).status()
+        1 => first.client.delete(ada.path).status()
+        else => invite(first.client, "friend", :council).status()
+      }),
+    ) else panic("there were three requests")
+
+    expect removal == 204 and revenge is 401 | 403 and invitation is 201 | 401 | 403
+    expect ada.client.get("/people").contains("friend") == (invitation == 201)
+    expect invite(first.client, "late", :council).status() == 401
+  })
+}
+
+test "the settings change nobody's password, and make no admin of someone who has an account" {
+  with_server(() => {
+    _ = joined("eve", :ecologist)
+    start(["ADMIN_NAME=admin", "ADMIN_PASSWORD=quite another one"])
+    expect try_log_in("admin", "quite another one").status() == 401
+    expect try_log_in("admin", "admin's long password").status() == 200
+
+    start_with_admin("eve")
+    expect try_log_in("eve", "eve's long password").text_at("role") == "ecologist"
+  })
+}
+
+test "the list of people shows a removed admin's invitations, and a new code ends the old one" {
+  with_server(() => {
+    (first, ada) = (appoint("admin"), appoint("ada").client)
+    kept = invite(first.client, "cal", :council)
+    expect ada.delete(first.path).status() == 204
+
+    people = ada.get("/people")
+    expect people.text_at("people.1.name") == "cal"
+    expect people.json_at("people.1.has_joined") == "false"
+    renewed = invite(ada, "cal", :council)
+    expect accept(kept, "thief").status() == 403
+    expect accept(renewed, "cal").status() == 204
+  })
+}

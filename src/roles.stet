@@ -13,7 +13,21 @@ pub table Role | rank: Int {
 
 pub Role is Json
 
-pub fn role_of(rank: Int) -> Role? { Role.all.first_where(role => role.rank == rank) }
+// Every rank from the admin's up is an admin's, so a new role can't have one of those.
+pub fn role_of(rank: Int) -> Role? {
+  if rank > Role.admin.rank { return :admin }
+  Role.all.first_where(role => role.rank == rank)
+}
+
+// The library lets an admin remove or demote just those of a lower rank. So each new one is ranked
+// above everyone who has an account.
+pub fn next_admin_rank(ranks_in_use: [Int]) -> Int {
+  claim role_of(result) == Role.admin
+  claim every rank in ranks_in_use { rank < result }
+
+  highest = ranks_in_use.max() else return Role.admin.rank
+  max(highest + 1, Role.admin.rank)
+}
 
 // Everyone who is signed in may read whatever isn't listed here. The admin only manages accounts.
 pub type Action = govern | supply_ecology | correct_history | plan_work | record_fires | see_reasons
@@ -30,7 +44,7 @@ pub fn rank_may(rank: Int, action: Action) -> Bool {
   claim if action is :govern { result == (rank == Role.council.rank) }
   claim if action is :supply_ecology | :correct_history { result == (rank == Role.ecologist.rank) }
   claim if action is :plan_work { result == (rank == Role.forester.rank) }
-  claim if rank == Role.contractor.rank { not result }
+  claim if rank == Role.contractor.rank or rank >= Role.admin.rank { not result }
 
   role_of(rank) is some(role) and may(role, action)
 }

@@ -10,8 +10,8 @@ YEAR = datetime.datetime.now(datetime.timezone.utc).year
 PASSWORD = "a long enough password"
 
 
-def start():
-    settings = {**os.environ, "ADMIN_NAME": "admin", "ADMIN_PASSWORD": PASSWORD}
+def start(admin="admin"):
+    settings = {**os.environ, "ADMIN_NAME": admin, "ADMIN_PASSWORD": PASSWORD}
     server = subprocess.Popen(
         [os.environ["PROGRAM"]], env=settings, stdout=subprocess.PIPE, stderr=open("log", "a")
     )
