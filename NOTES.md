@@ -15,12 +15,8 @@ protects the stream was chosen.
 5. **What happens to approved work after a fire, a lower cap or a new protected area?** It keeps its
    room and is shown as on hold. People decide what to revise or withdraw.
 
-Questions 6 to 13 are settled, below.
+Questions 6 to 14 are settled, below.
 
-14. **May a contractor's search match a reason?** It doesn't, and nor does the admin's. The ticket
-    lets everyone search, and says that an area matches by its reason. But then `?q=eagle` would tell
-    a contractor which areas have eagles, and more guesses would spell out any reason. Rule 6 is
-    kept, so they find areas by the names of streams alone.
 15. **Should an admin's unused invitations end when they're removed?** They don't, since the people
     who were invited would lose their codes too. But the admin may have kept a code, and could join
     with it. So README.md's steps end with checking the list of people, and replacing those codes.
@@ -40,6 +36,8 @@ Questions 6 to 13 are settled, below.
     take a little more memory once they're read back.
 13. **A suggestion that's too large for the server may be refused,** so long as nothing is saved
     (README.md, Sizes).
+14. **A contractor's or the admin's search never matches a reason,** since guesses could spell one
+    out. They find areas by the names of streams alone.
 
 ## Rules that must always hold
 1. No harvest or road is approved unless every capped basin downstream of it stays within its cap,
