@@ -671,13 +671,14 @@ test "a first year may be the planning limit, and one past it is only given afte
 
 const readme_tables = `{"harvest":[100,60,20,0],"road":[100],"fire":[100,100,50,0]}`
 
+const readme_map =
+  `{"streams":[{"code":1,"name":"River"},{"code":2,"name":"Creek","flows_into":"River"}],`
+    + `"grid":[[2,2,2,2,2],[1,1,1,1,1]]}`
+
 // This has README.md's map of ten cells and its tables, with River capped at 20%.
 fn readme_department() -> Department {
   people = department()
-  ten_cells =
-    `{"streams":[{"code":1,"name":"River"},{"code":2,"name":"Creek","flows_into":"River"}],`
-      + `"grid":[[2,2,2,2,2],[1,1,1,1,1]]}`
-  expect people.ecologist.put("/map?resize=true", ten_cells).status() == 204
+  expect people.ecologist.put("/map?resize=true", readme_map).status() == 204
   expect people.ecologist.put("/regrowth", readme_tables).status() == 204
   expect people.council.put("/caps/River", `{"percent":20}`).status() == 204
   people
@@ -1499,5 +1500,58 @@ test "the list of people shows a removed admin's invitations, and a new code end
     renewed = invite(ada, "cal", :council)
     expect accept(kept, "thief").status() == 403
     expect accept(renewed, "cal").status() == 204
+  })
+}
+
+fn names_a_reroute(reply: Reply, stream: Str, capped: Str) -> Bool {
+  reply.status() == 409
+    and reply.text_at("error") == "rerouted"
+    and [stream, capped, "?reroute=true"].all(words => reply.text_at("message").contains(words))
+}
+
+test "a map that takes a creek out from under its cap has to be confirmed" {
+  with_server(() => {
+    Department { ecologist, forester, .. } = replanning_department()
+    saved = ecologist.get("/map").body
+    forgotten = readme_map.replace(`,"flows_into":"River"`, "")
+    for sent in [forgotten, readme_map.replace(`"flows_into":"River"`, `"flows_into":null`)] {
+      for path in ["/map", "/map?resize=true", "/map?reroute=false"] {
+        expect names_a_reroute(ecologist.put(path, sent), "Creek", "River")
+      }
+    }
+
+    expect ecologist.get("/map").body == saved
+    clearcut = at(2028, "[0,0],[0,1],[0,2],[0,3],[0,4]")
+    refused = forester.post("/proposals", clearcut)
+    expect refused.status() == 409 and refused.json_at("first_year") == "null"
+
+    // The other refusals come first.
+    taller = forgotten.replace("]]", "],[1,1,1,1,1]]")
+    for path in ["/map", "/map?reroute=true"] {
+      expect forester.put(path, forgotten).status() == 403
+      expect ecologist.put(path, forgotten.replace("[1,1,1", "[9,1,1")).status() == 400
+      expect ecologist.put(path, taller).text_at("error") == "resized"
+      expect ecologist.put(path, forgotten.replace("River", "Run")).text_at("error") == "conflict"
+    }
+
+    expect names_a_reroute(ecologist.put("/map?resize=true", taller), "Creek", "River")
+    expect ecologist.put("/map?reroute=true", forgotten).status() == 204
+    approved = forester.post("/proposals", clearcut)
+    expect approved.status() == 201 and approved.json_at("basins") == "[]"
+  })
+}
+
+test "a creek may reach its capped river through another stream, and leave one with no cap" {
+  with_server(() => {
+    Department { council, ecologist, .. } = replanning_department()
+    forked = `{"streams":[{"code":1,"name":"River"},{"code":2,"name":"Creek","flows_into":"Fork"},`
+      + `{"code":3,"name":"Fork","flows_into":"River"}],"grid":[[2,2,2,2,3],[1,1,1,1,1]]}`
+    expect ecologist.put("/map", forked).status() == 204
+
+    forgotten = forked.replace(`,"flows_into":"River"`, "")
+    expect names_a_reroute(ecologist.put("/map", forgotten), "Fork", "River")
+    expect council.put("/caps/Creek", `{"percent":30}`).status() == 204
+    expect council.delete("/caps/River").status() == 204
+    expect ecologist.put("/map", forgotten).status() == 204
   })
 }
