@@ -56,6 +56,17 @@ pub spec fn flows_to(basins: [Basin], from: Int, to: Int) -> Bool {
     or (next_below(basins, from) is some(next) and 0 <= next < from and flows_to(basins, next, to))
 }
 
+pub spec fn Drainage.position_of(self, name: Str) -> Int? {
+  @basins.find_where(basin => basin.stream.name == name)
+}
+
+// Whether both streams are on the map, and the first is in the basin of the second.
+pub spec fn Drainage.leads(self, stream: Str, below: Str) -> Bool {
+  @position_of(stream) is some(from)
+    and @position_of(below) is some(to)
+    and flows_to(@basins, from, to)
+}
+
 // Each name stands for one stream, and `flows_to` never stops short of the sea.
 pub spec fn are_linked(basins: [Basin]) -> Bool {
   basins.all_distinct(basin => basin.stream.name) and every at, basin in basins {

@@ -5,7 +5,7 @@ import server/verbs { Verbs }
 import ./access
 import ./drainage { Drainage, StreamGrid }
 import ./regrowth
-import ./state { database }
+import ./state { database, State }
 
 pub fn add_routes(edit router: http.Router<Text>) {
   router.read("GET /regrowth", show_regrowth)
@@ -31,10 +31,8 @@ fn show_map(_: SignedIn<Text>, request: Request) -> StreamGrid {
   database.read(request, state => state.drainage().stream_grid())
 }
 
-data MapChange is http.Query { resize: Bool = false }
+pub data MapChange is http.Query { resize: Bool = false, reroute: Bool = false }
 
-// Records name their cells by row and column, so a grid of another scale or extent would silently
-// move every one. The ecologist has to say that a change of size is meant.
 fn set_map(
   caller: SignedIn<Text>,
   request: Request,
@@ -43,23 +41,48 @@ fn set_map(
 ) -> Response {
   database.write(request, caller, (state, tx) => {
     access.permit(tx.role, :supply_ecology)
-    (earlier, new) = (state.drainage(), Drainage.of(supplied))
-    if earlier.rows > 0
-        and (new.rows, new.columns) != (earlier.rows, earlier.columns)
-        and not change.resize {
-      fail error.conflict(
-        "the grid's size has changed, so add ?resize=true if each cell keeps its row and column",
-        code: "resized",
-      )
-    }
-
-    state.set_drainage(new)
-    if not state.has_every_capped_stream() {
-      fail error.conflict(
-        "The map leaves out a stream that has a cap. The council has to lift that first."
-      )
-    }
-
-    http.empty(204)
+    save_map(edit state, change, Drainage.of(supplied))
   })
+}
+
+// Whether a stream that's on the new map too would no longer lead to a capped one that it does now.
+spec fn leaves_a_capped_basin(state: State, new: Drainage) -> Bool {
+  any stream: Text, capped: Text {
+    state.caps.row(capped) is not none
+      and state.drainage().leads(stream, capped)
+      and new.position_of(stream) is not none
+      and not new.leads(stream, capped)
+  }
+}
+
+pub fn save_map(edit state: State, change: MapChange, new: Drainage) -> Response {
+  proved require new.is_sound()
+
+  // Unless it fails for another reason, a map is refused just when a stream would get out from
+  // under a cap and the ecologist hasn't said that's meant.
+  claim if succeeds and (old state).is_valid() {
+    result.status
+      == if leaves_a_capped_basin(old state, new) and not change.reroute { 409 } else { 204 }
+  }
+
+  // Records name their cells by row and column, so a grid of another scale or extent would silently
+  // move every one. The ecologist has to say that a change of size is meant.
+  earlier = state.drainage()
+  if earlier.rows > 0
+      and (new.rows, new.columns) != (earlier.rows, earlier.columns)
+      and not change.resize {
+    fail error.conflict(
+      "the grid's size has changed, so add ?resize=true if each cell keeps its row and column",
+      code: "resized",
+    )
+  }
+
+  state.set_drainage(new)
+  if not state.has_every_capped_stream() {
+    fail error.conflict(
+      "The map leaves out a stream that has a cap. The council has to lift that first."
+    )
+  }
+
+  http.empty(204)
 }

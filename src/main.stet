@@ -42,7 +42,7 @@ import ./protection
 import ./replan
 import ./revisions
 import ./roles { Role }
-import ./state { database }
+import ./state { database, State }
 import ./survey
 
 // No other code can look inside a stored reason.
@@ -50,6 +50,9 @@ claim never uses private_rows.read_as except [access.reason_shown_to]
 
 // Every projection goes through the one function that has to leave out what has regrown.
 claim never uses survey.patches except [forest.Forest.land]
+
+// Every new map goes through the one function that compares it with the last.
+claim never uses State.set_drainage except [ecology.save_map]
 
 fn add_routes(edit router: http.Router<Text>) {
   accounts.add_routes(edit router)
