@@ -67,6 +67,7 @@ Questions 6 to 14 are settled, below.
     be withdrawn.
 15. A removed admin can do nothing more, and no admin can remove or demote a later one, or
     themselves. The accounts and invitations that they made stay (question 15).
+16. A stream that keeps its name never leaves a capped basin unless the ecologist says that's meant.
 
 ## Other rules that a user would notice
 - All cells have the same area, and a basin is only the land that's on the grid.

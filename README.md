@@ -147,7 +147,7 @@ ecologists and foresters, and "everyone" is anyone who is signed in.
 
 | Route | Who | What it takes or gives |
 |-|-|-|
-| `PUT /map` | ecologist | `streams`, and a `grid` of their codes, with null for a cell that feeds none. A change of size needs `?resize=true` |
+| `PUT /map` | ecologist | `streams`, and a `grid` of their codes, with null for a cell that feeds none. A change of size needs `?resize=true`, and taking a stream from under a cap `?reroute=true` |
 | `PUT /regrowth` | ecologist | For `harvest`, `road` and `fire`, the percent that's open in the first year and each one after. The last entry holds for good |
 | `GET /map`, `GET /regrowth` | everyone | The same |
 | `PUT /caps/:stream`, `DELETE` | council | The `percent` of the stream's basin that may be open |
@@ -166,6 +166,13 @@ ecologists and foresters, and "everyone" is anyone who is signed in.
 | `PUT /people/:id/role`, `DELETE /people/:id` | admin | Changes a `role`, or removes an account, including an earlier admin's |
 | `POST /join`, `POST /login` | anyone | `code` and `password`, or `name` and `password`. A login gives a bearer `token` |
 | `POST /password`, `POST /logout` | everyone | The first takes `old_password` and `new_password` |
+
+A map gets 409 `rerouted`, and isn't saved, if a stream that led to a capped one, directly or
+through others, would no longer lead to it. One forgotten `flows_into` does that. The message names
+one such pair, and there may be more. If it's meant, add `?reroute=true`. Any other refusal comes
+first, and a map that's also resized needs both flags. Streams are matched by name, so **a new or
+renamed stream isn't checked, and nor are cells that change streams.** After such a change, look at
+`GET /map` and `GET /basins`.
 
 A table's entries are percents, with 100 for fully open, and not fractions. `PUT /regrowth` gives
 400 and changes nothing if the first entry of any table is 1 or less. Later entries may be as low as
@@ -253,6 +260,9 @@ These are proved, cell by cell from the stored map, tables, caps and records.
 **Maps and basins**
 - A map that's accepted has just the streams and the cells that were sent. Each basin is just the
   cells whose streams lead to its own by `flows_into`, and every cap is on a stream of the map.
+- A map that's not refused for another reason gets 409 exactly when `?reroute=true` is missing, and
+  a stream that keeps its name would no longer lead to a capped one that it led to. No other route
+  changes the map. That this 409 saves nothing, and the words of its message, are only tested.
 - A cell counts as the sum of its disturbances, up to a fully cleared cell. That this limit is
   exactly 100% is only tested.
 - In `GET /basins`, the open area, the peak and the room are right, and `open_percent` is over the

@@ -1,9 +1,10 @@
 // The routes for what the ecologists supply.
 import error
+import json { Json }
 import server/http { Request, Response, SignedIn }
 import server/verbs { Verbs }
 import ./access
-import ./drainage { Drainage, StreamGrid }
+import ./drainage { Drainage, Reroute, StreamGrid }
 import ./regrowth
 import ./state { database, State }
 
@@ -65,6 +66,8 @@ pub fn save_map(edit state: State, change: MapChange, new: Drainage) -> Response
       == if leaves_a_capped_basin(old state, new) and not change.reroute { 409 } else { 204 }
   }
 
+  claim if succeeds and result.status == 204 { state.drainage() == new }
+
   // Records name their cells by row and column, so a grid of another scale or extent would silently
   // move every one. The ecologist has to say that a change of size is meant.
   earlier = state.drainage()
@@ -84,5 +87,19 @@ pub fn save_map(edit state: State, change: MapChange, new: Drainage) -> Response
     )
   }
 
+  if not change.reroute
+      and earlier.first_reroute(new, Set.of(state.caps.all().keys())) is some(reroute) {
+    return refusal_of(reroute)  // The store discards the edits of a change that returns a 4xx.
+  }
+
   http.empty(204)
+}
+
+data Refusal is Json { error: Text, message: Text }
+
+// This isn't an `error.Error`, whose message is logged and so can't have a stream's name.
+fn refusal_of(reroute: Reroute) -> Response {
+  message = "{reroute.stream} would no longer lead to {reroute.below}, which has a cap, "
+    + "so add ?reroute=true if that's meant"
+  http.json(409, json.encode(Refusal { error: "rerouted", message }))
 }

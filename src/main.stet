@@ -19,6 +19,7 @@
 // 14. No new record is from before 1800: `record` in disturbances.stet, and `State.rules`.
 // 15. Only a later admin shuts one out: `roles.next_admin_rank`, and `members.as_staff` in
 //     accounts.stet.
+// 16. No stream leaves a capped basin by accident: `ecology.save_map`, and the claim below.
 
 import cores
 import settings

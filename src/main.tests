@@ -1555,3 +1555,22 @@ test "a creek may reach its capped river through another stream, and leave one w
     expect ecologist.put("/map", forgotten).status() == 204
   })
 }
+
+test "a map isn't checked for renamed streams, or for cells that change streams" {
+  with_server(() => {
+    ecologist = replanning_department().ecologist
+    renamed = readme_map.replace(`"Creek","flows_into":"River"`, `"Brook"`)
+    expect ecologist.put("/map", renamed).status() == 204
+    expect ecologist.put("/map", renamed.replace("[1,1,1,1,1]", "[1,2,2,2,2]")).status() == 204
+  })
+}
+
+test "a reroute's message has the stream's name as it was sent" {
+  with_server(() => {
+    ecologist = replanning_department().ecologist
+    named = readme_map.replace("Creek", `x̌ʷəlč \"Creek\"`)
+    expect ecologist.put("/map", named).status() == 204
+    refused = ecologist.put("/map", named.replace(`,"flows_into":"River"`, ""))
+    expect names_a_reroute(refused, `x̌ʷəlč "Creek"`, "River")
+  })
+}

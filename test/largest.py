@@ -22,6 +22,12 @@ def set_up(council, ecologist):
     for n in range(0, STREAMS, 50):
         call(council, "PUT", f"/caps/s{n}", {"percent": 30}, 204)
 
+    # The same map is taken again, but not one in which the very last stream reaches the sea.
+    call(ecologist, "PUT", "/map", {"streams": streams, "grid": grid}, 204)
+    streams[-1]["flows_into"] = None
+    refusal = call(ecologist, "PUT", "/map", {"streams": streams, "grid": grid}, 409)
+    assert refusal["error"] == "rerouted" and refusal["message"].startswith(f"s{STREAMS - 1} ")
+
     # These stripes cross, so that no two of a stream's cells have the same history.
     for n in range(10):
         stripe, across = range(n, SIDE, 10), range(SIDE)
