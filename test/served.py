@@ -1,4 +1,5 @@
 """What the scripts here share: starting the built server, and calling it."""
+import atexit
 import datetime
 import http.client
 import json
@@ -15,6 +16,7 @@ def start(admin="admin"):
     server = subprocess.Popen(
         [os.environ["PROGRAM"]], env=settings, stdout=subprocess.PIPE, stderr=open("log", "a")
     )
+    atexit.register(server.kill)
     assert server.stdout.readline(), "the server didn't start"
     return server
 
