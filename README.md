@@ -128,12 +128,21 @@ approvals.** Their room would then be given out again. That happens if the folde
 `state.end`, which only a clean stop leaves, so don't copy the folder of a running server.
 
 1. Stop the server with SIGTERM, and wait for it to exit with 0.
-2. Copy the whole folder, as by `cp -a data backup`, and check that the copy has `state.end`.
+2. Copy the whole folder, and check that the copy has `state.end`:
+
+   ```sh
+   cp -a data backup && test -f backup/state.end
+   ```
 3. Start the server again. Keep the copy on another machine, and keep it private, since it has the
    protected areas' reasons.
 
-To restore it, stop the server, move its folder aside, copy the whole backup into its place, and
-start the server. If that copy has been cut short, the server says so and exits with 4. Copy it
+To restore it, stop the server, move its folder aside, and copy the whole backup into its place:
+
+```sh
+test -f backup/state.end && cp -a backup data
+```
+
+Then start the server. If that copy has been cut short, the server says so and exits with 4. Copy it
 again or use an older backup, and don't remove `state.end`. Whatever was saved after the backup is
 lost, including approvals and changes to caps, protected areas and accounts. Enter those again
 before any new proposal.

@@ -1,12 +1,16 @@
 #!/usr/bin/env python3
-"""Takes and restores backups as README.md says to, and restores some that were cut short."""
+"""Takes and restores backups by README.md's own commands, whole and cut short."""
+import itertools
 import os
 import pathlib
+import re
 import shutil
 import subprocess
 
 from served import YEAR, call, join, log_in, start
 
+README = (pathlib.Path(__file__).parent.parent / "README.md").read_text()
+TAKE, RESTORE = re.findall("```sh(.*?)```", README.split("### Backups")[1].split("\n## ")[0], re.S)
 PLANS = [{"year": YEAR + ahead, "cells": [[1, 0], [1, 1], [1, 2]]} for ahead in range(3, 61, 3)]
 
 
@@ -39,20 +43,24 @@ def approve(plans):
     return [call(forester, "POST", "/proposals", plan, 201)["id"] for plan in plans]
 
 
+def succeeds(commands):
+    return subprocess.run(commands, shell=True, capture_output=True).returncode == 0
+
+
 def copy_folder():
-    subprocess.run("rm -rf backup && cp -a data backup", shell=True, check=True)
+    assert succeeds("rm -rf backup; cp -a data backup")
 
 
 def take_backup():
-    copy_folder()
-    assert os.path.exists("backup/state.end")
+    assert succeeds("rm -rf backup*") and succeeds(TAKE)
 
 
 def restore():
     """Returns whether the backup passed README.md's check."""
-    shutil.rmtree("data")
-    shutil.copytree("backup", "data")
-    return os.path.exists("data/state.end")
+    shutil.rmtree("data", ignore_errors=True)
+    passed = succeeds(RESTORE)
+    assert passed == os.path.exists("data"), "a copy that was rejected could still be started"
+    return passed
 
 
 def plans_on_record():
@@ -60,6 +68,15 @@ def plans_on_record():
     plans = call(log_in("forester"), "GET", "/disturbances?status=planned")["disturbances"]
     kill(server)
     return [plan["id"] for plan in plans]
+
+
+def server_refuses():
+    server = subprocess.Popen(
+        [os.environ["PROGRAM"]], stdout=subprocess.PIPE, stderr=subprocess.DEVNULL
+    )
+    if server.stdout.readline():
+        kill(server)
+    return server.wait(30) == 4
 
 
 def cut_journal(folder, plan):
@@ -97,7 +114,44 @@ def a_cut_copy_of_a_killed_server_is_rejected(was_stopped):
     assert not restore(), f"it was restored with {len(plans_on_record())} plans"
 
 
+def each_cut(ids):
+    """Cuts each of the backup's files short in turn, in several places, and then leaves it out."""
+    for file in sorted(pathlib.Path().glob("backup*/*")) + sorted(pathlib.Path().glob("backup.*")):
+        whole = file.read_bytes()
+        in_plans = [whole.index(id.encode()) for id in ids if id.encode() in whole]
+        for size in sorted({0, len(whole) // 2, len(whole) - 1, *in_plans}):
+            if 0 <= size < len(whole):
+                file.write_bytes(whole[:size])
+                yield f"{file} cut to {size} bytes"
+        file.unlink()
+        yield f"no {file}"
+        file.write_bytes(whole)
+
+
+def no_cut_copy_is_ever_restored(endings):
+    """The server approves plans in each run, and has a backup taken whenever it stops cleanly."""
+    server, ids = set_up(), []
+    assert succeeds("rm -rf backup*")
+    for run, end in enumerate(endings):
+        server = start() if run else server
+        ids += approve(PLANS[3 * run : 3 * run + 3])
+        end(server)
+
+        # After a kill, someone replaces the last backup with a plain copy.
+        take_backup() if end is stop else copy_folder()
+
+    history = [end.__name__ for end in endings]
+    used = [cut for cut in each_cut(ids) if restore() and not server_refuses()]
+    assert not used, f"after {history}, the server started on a backup with: {used}"
+    if endings[-1] is stop:
+        assert restore() and plans_on_record() == ids
+
+
 def main():
+    for runs in (1, 2, 3):
+        for endings in itertools.product([stop, kill], repeat=runs):
+            no_cut_copy_is_ever_restored(endings)
+
     a_backup_restores_and_the_server_refuses_it_if_its_cut()
     a_cut_copy_of_a_killed_server_is_rejected(was_stopped=False)
     a_cut_copy_of_a_killed_server_is_rejected(was_stopped=True)
