@@ -68,6 +68,7 @@ Questions 6 to 14 are settled, below.
 15. A removed admin can do nothing more, and no admin can remove or demote a later one, or
     themselves. The accounts and invitations that they made stay (question 15).
 16. A stream that keeps its name never leaves a capped basin unless the ecologist says that's meant.
+17. By README.md's steps, a backup that's cut short is never used.
 
 ## Other rules that a user would notice
 - All cells have the same area, and a basin is only the land that's on the grid.

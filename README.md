@@ -124,28 +124,43 @@ for that. Such a version can't list the people once a newer admin has been added
 
 ### Backups
 **A data folder whose journal has been cut short can start without a warning, and without its last
-approvals.** Their room would then be given out again. That happens if the folder has no
-`state.end`, which only a clean stop leaves, so don't copy the folder of a running server.
+approvals.** Their room would then be given out again. So a backup is two things: a copy of the
+folder, and a checksum of the original. Don't copy the folder of a running server.
 
 1. Stop the server with SIGTERM, and wait for it to exit with 0.
-2. Copy the whole folder, and check that the copy has `state.end`:
+2. Run this where there's no `backup` yet. It has worked only if it prints `backed up`.
 
    ```sh
-   cp -a data backup && test -f backup/state.end
+   mkdir -m 700 backup && cp -a data/. backup &&
+     (cd data && sha256sum * | sha256sum) > backup.sum &&
+     (cd backup && sha256sum * | sha256sum) | cmp - backup.sum && echo 'backed up'
    ```
-3. Start the server again. Keep the copy on another machine, and keep it private, since it has the
-   protected areas' reasons.
+3. Start the server again. Keep `backup` and `backup.sum` together on another machine, and keep them
+   private, since the copy has the protected areas' reasons.
 
-To restore it, stop the server, move its folder aside, and copy the whole backup into its place:
+To restore it:
 
-```sh
-test -f backup/state.end && cp -a backup data
-```
+1. Stop the server, and move its folder aside.
+2. Run this, which puts the copy in place only if it matches the checksum.
 
-Then start the server. If that copy has been cut short, the server says so and exits with 4. Copy it
-again or use an older backup, and don't remove `state.end`. Whatever was saved after the backup is
-lost, including approvals and changes to caps, protected areas and accounts. Enter those again
-before any new proposal.
+   ```sh
+   rm -rf unchecked && cp -a backup unchecked &&
+     (cd unchecked && sha256sum * | sha256sum) | cmp - backup.sum &&
+     mv -T unchecked data && echo restored
+   ```
+3. **If it doesn't print `restored`, don't use that copy.** Fetch it again, or use an older backup.
+   That goes for any copy that has no checksum. Never make one from a copy, since it would match
+   whatever the copy has lost. If your backups have none, take a new one now.
+4. Start the server with `DATA_THERE=1`, so that it refuses to start if the data is missing.
+5. Whatever was saved after the backup is lost, including approvals and changes to caps, protected
+   areas and accounts. Enter those again before any new proposal. People who were removed since,
+   including admins, are back until they're removed again.
+
+| Check | What it shows | What it can't show |
+|-|-|-|
+| The checksum matches | The copy is just what the server's folder was when the backup was taken | That it's the latest backup, or that the folder itself had lost nothing before |
+| The server exits with 4 | The folder is damaged, as by a cut in a journal that was copied just after a clean stop | That nothing is lost if it does start. It misses a cut in what was saved since the last clean stop, and any cut if there's no `state.end` |
+| The folder has `state.end` | The server stopped cleanly at some time. Don't remove it | That the last stop was clean, or that the folder is whole. It stays through later starts and kills |
 
 Take a backup before you upgrade from a version that had no revisions, since that version can't open
 the data again once this one has written to it.
@@ -360,8 +375,9 @@ Besides what's named above, these are only tested:
   depend on a reason.
 - That approvals outlast crashes, that a crash can't leave half of a revision, and that proposals
   and revisions at the same moment can't share the same room.
-- That a backup can be restored, and that tables which were saved in fractions, and plans from
-  before there were revisions, still load.
+- That the commands under Backups restore a whole backup, and reject one that's cut short.
+- That tables which were saved in fractions, plans from before there were revisions, fires from
+  before 1800 and earlier versions' admins still load.
 - That plans can be listed and withdrawn at the limits under Sizes. The test of a full store is
   slow/full_store.py, and that of replanning on the slowest grid is slow/largest_replan.py. Both are
   run by hand.

@@ -20,6 +20,7 @@
 // 15. Only a later admin shuts one out: `roles.next_admin_rank`, and `members.as_staff` in
 //     accounts.stet.
 // 16. No stream leaves a capped basin by accident: `ecology.save_map`, and the claim below.
+// 17. No cut backup is used: the commands in README.md, which test/backup.py runs.
 
 import cores
 import settings

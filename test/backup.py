@@ -6,6 +6,7 @@ import pathlib
 import re
 import shutil
 import subprocess
+import time
 
 from served import YEAR, call, join, log_in, start
 
@@ -85,7 +86,7 @@ def cut_journal(folder, plan):
     os.truncate(journal, journal.read_bytes().index(text))
 
 
-def a_backup_restores_and_the_server_refuses_it_if_its_cut():
+def a_backup_restores_unless_its_cut():
     server = set_up()
     ids = approve(PLANS)
     stop(server)
@@ -101,12 +102,19 @@ def a_backup_restores_and_the_server_refuses_it_if_its_cut():
     os.remove("data/state.end")
     assert plans_on_record() == ids[:8]
 
+    cut_journal("backup", ids[8])
+    assert not restore()
+    settings = {**os.environ, "DATA_THERE": "1"}
+    refused = subprocess.run([os.environ["PROGRAM"]], env=settings, capture_output=True, timeout=30)
+    assert refused.returncode == 2 and b"DATA_THERE" in refused.stderr, refused
 
-def a_cut_copy_of_a_killed_server_is_rejected(was_stopped):
+
+def a_cut_copy_of_a_killed_server_is_rejected(was_stopped, idle_seconds=0):
     server = set_up()
     if was_stopped:
         stop(server)
         server = start()
+    time.sleep(idle_seconds)
     ids = approve(PLANS)
     kill(server)
     copy_folder()
@@ -152,7 +160,7 @@ def main():
         for endings in itertools.product([stop, kill], repeat=runs):
             no_cut_copy_is_ever_restored(endings)
 
-    a_backup_restores_and_the_server_refuses_it_if_its_cut()
+    a_backup_restores_unless_its_cut()
     a_cut_copy_of_a_killed_server_is_rejected(was_stopped=False)
     a_cut_copy_of_a_killed_server_is_rejected(was_stopped=True)
 
