@@ -226,8 +226,31 @@ which. Each row has the status `planned` and no `hold`, and no other reply shows
 **`planned` doesn't clear a crew to start,** since the work may be on hold.
 
 The lists of areas and disturbances leave out cells, and come in pages: pass a reply's `next` as
-`?from=`. A write that's repeated within a day with the same `Idempotency-Key` header is done once.
-The repeat gets the first reply, even if the work has since been withdrawn or put on hold.
+`?from=`.
+
+### Repeating a write
+A write that's repeated within a day with the same `Idempotency-Key` header is done once. The repeat
+usually gets the first reply, even if the work has since been withdrawn or put on hold. If the first
+was refused, the repeat is judged afresh. `/join`, `/login`, `/password` and `/logout` ignore the
+key.
+
+**409 `already_done` means that the write was saved,** but that its reply can't be sent again. Don't
+send a proposal again with a new key, since it could be saved twice. That reply comes when:
+
+- the write was an invitation, since a code is never sent twice;
+- the first reply was over 1 MiB, as a proposal's can be with thousands of caps downstream; or
+- the first reply was over 2,000 bytes and the server's memory is half full or so. A revision of
+  more than about 20 plans has such a reply.
+
+| What was lost | How to get it |
+|-|-|
+| An invitation's code | Invite the same name with a new key. That gives the same `id` and a new code, and ends the old one |
+| A proposal's id | Find it in `GET /disturbances?status=planned`, by its `year` and by who `recorded` it and when. `GET /disturbances/:id` gives its cells, status and `basins` |
+| A revision's new ids | `GET /disturbances/:id` gives each old plan's `replaced_by` |
+
+409 `role_lowered` also means that the write was saved, and that the sender's role has been lowered
+since. 409 `key_reused` means that the key was used for a different request, and that this one
+wasn't saved.
 
 ## Sizes
 The grid may have a million cells and 10,000 streams, a table 300 years, and a request 32 MiB. On
@@ -350,7 +373,8 @@ These are proved of every route, and also checked on every change:
 - They take each caller's role as given, and trust the library's store and sign-in. The admin can
   give anyone any role, and so can get at the reasons.
 - They say nothing of a request that panics or reaches a limit under Sizes, or of how long a reply
-  takes. A repeat with the same `Idempotency-Key` gets the first reply, and isn't judged again.
+  takes. A repeat of a saved write with the same `Idempotency-Key` isn't judged again, and can get
+  a 409 that isn't a refusal (Repeating a write).
 - They suppose that all the data was saved by this version's routes. What an earlier version saved,
   or what was put there in another way, isn't checked for faults such as a wrong basin.
 
@@ -375,6 +399,7 @@ Besides what's named above, these are only tested:
   depend on a reason.
 - That approvals outlast crashes, that a crash can't leave half of a revision, and that proposals
   and revisions at the same moment can't share the same room.
+- That a repeated write is saved once, and that an invitation's code isn't sent again.
 - That the commands under Backups restore a whole backup, and reject one that's cut short.
 - That tables which were saved in fractions, plans from before there were revisions, fires from
   before 1800 and earlier versions' admins still load.

@@ -21,8 +21,10 @@ def start(admin="admin"):
     return server
 
 
-def call(token, method, path, body=None, status=200):
+def call(token, method, path, body=None, status=200, key=None):
     headers = {"content-type": "application/json"}
+    if key:
+        headers["idempotency-key"] = key
     if token:
         headers["authorization"] = f"Bearer {token}"
     sent = None if body is None else json.dumps(body).encode()
