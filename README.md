@@ -109,15 +109,15 @@ another role, and gets 403 for doing either to themselves or to a later one. **C
 `ADMIN_PASSWORD` changes nobody's password,** since it's only read to add a new admin. An admin
 changes their own by `POST /password`. To shut out one who has left, or whose password was stolen:
 
-1. Restart the server with a new `ADMIN_NAME` and a new `ADMIN_PASSWORD`. The name has to be one that
-   isn't in the list of people, and has never been in the settings, or nobody is added.
+1. Restart the server with a new `ADMIN_NAME` and a new `ADMIN_PASSWORD`. The name has to be one
+   that isn't in the list of people, and has never been in the settings, or nobody is added.
 2. Log in as the new admin, and find the earlier one's `id` by `GET /people`.
 3. Send `DELETE /people/:id`. Their tokens and password stop working at once, and a restart with the
    old settings doesn't bring them back. If they're staying on, use `PUT /people/:id/role` instead.
-4. **Check the list of people,** by `GET /people`, since the accounts, roles and invitations that they
-   gave still work. Remove anyone who shouldn't be there, and put any wrong role right. Invite again
-   each person whose `has_joined` is false, which ends the old code. If someone has joined but can't
-   log in, another person may have used their code, so remove them and invite them again.
+4. **Check the list of people,** by `GET /people`, since the accounts, roles and invitations that
+   they gave still work. Remove anyone who shouldn't be there, and put any wrong role right. Invite
+   again each person whose `has_joined` is false, which ends the old code. If someone has joined but
+   can't log in, another person may have used their code, so remove them and invite them again.
 
 Admins who were added by a version from before this rule can't remove each other, so add a new one
 for that. Such a version can't list the people once a newer admin has been added.

@@ -2,7 +2,8 @@
 """Runs the built server on admins who were added before a later one could remove them.
 
 The zip file is a data folder that the build of commit 9b74345 wrote. It has the admins `admin` and
-`deputy`, who were added in that order, and an account for each staff role, with served.py's password.
+`deputy`, who were added in that order, and an account for each staff role, with served.py's
+password.
 """
 import pathlib
 import zipfile
