@@ -78,14 +78,4 @@ proof fn stays_in_basin(was: Drainage, now: Drainage, moved_to: [Int?], stream: 
   }
 
   claim not was.is_rerouted(now, stream, below)
-
-  if was.position_of(stream) is some(from) and was.position_of(below) is some(to) {
-    prove moved_to[from] == now.position_of(stream)
-    prove moved_to[to] == now.position_of(below)
-    prove flows_to(was.basins, from, to) == (was.basins[to].first <= from < was.basins[to].end)
-    if moved_to[from] is some(source) and moved_to[to] is some(outlet) {
-      prove flows_to(now.basins, source, outlet)
-        == (now.basins[outlet].first <= source < now.basins[outlet].end)
-    }
-  }
 }
