@@ -1,26 +1,26 @@
 // A service that limits how much of each watershed may be open ground at once. NOTES.md lists the
 // rules that must always hold, and this is what enforces each:
-// 1. Work fits every cap: `State.rules` holds every route to `Forest.allows`, on a map that
-//    `Drainage.is_sound` describes. harm.stet says the same from a stream's side.
-// 2. A cell is at most fully cleared: `projection.open_parts_per_cell`, and `survey.patches`.
-// 3. The room and the first year are right: `Forest.judge`.
-// 4. No work in a protected area: `State.rules`, by `Forest.allows`.
-// 5. A fire is always recorded: `disturbances.save_fire`.
+// 1. Work fits every cap, and avoids the protected areas: `State.rules` holds every route to
+//    `Forest.allows`, on a map that `Drainage.is_sound` describes. harm.stet says the same of the
+//    caps from a stream's side.
+// 2. Crews can act on `approved`: `Holds.on`, and `Entry.is_true_of` in disturbances.stet.
+// 3. A cell is at most fully cleared: `projection.open_parts_per_cell`, and `survey.patches`.
+// 4. The room and the first year are right: `Forest.judge`.
+// 5. Fires and past work are recorded, from 1800 on: `save_fire` and `record` in disturbances.stet,
+//    and `State.rules`.
 // 6. Contractors aren't shown reasons: `access.reason_shown_to`, the claim below, and privacy.stet.
 // 7. Who changes what: `roles.may`, which the routes and `State.rules` both ask.
-// 8. Crews can act on `approved`: `Holds.on`, and `Entry.is_true_of` in disturbances.stet.
-// 9. No table in fractions is accepted: `Tables.check_in_percents`, and `State.rules`.
-// 10. Every plan can be found and withdrawn: `page_of_entries` and `save_withdrawal` in
-//     disturbances.stet, and disturbances.tests.
-// 11. A revision is whole, and puts nothing on hold: `revisions.decide`, `State.rules` and
+// 8. No table in fractions is accepted: `Tables.check_in_percents`, and `State.rules`.
+// 9. Every plan can be found and withdrawn: `page_of_entries` and `save_withdrawal` in
+//    disturbances.stet, and disturbances.tests.
+// 10. A revision is whole, and puts nothing on hold: `revisions.decide`, `State.rules` and
 //     `harm.no_revision_does_harm`.
-// 12. Suggested changes are accepted: `replan.a_suggestion_comes_true`.
-// 13. A search only leaves rows out: `listed` and `page_of_areas` in protection.stet.
-// 14. No new record is from before 1800: `record` in disturbances.stet, and `State.rules`.
-// 15. Only a later admin shuts one out: `roles.next_admin_rank`, and `members.as_staff` in
+// 11. Suggested changes are accepted: `replan.a_suggestion_comes_true`.
+// 12. A search only leaves rows out: `listed` and `page_of_areas` in protection.stet.
+// 13. Only a later admin shuts one out: `roles.next_admin_rank`, and `members.as_staff` in
 //     accounts.stet.
-// 16. No stream leaves a capped basin by accident: `ecology.save_map`, and the claim below.
-// 17. No cut backup is used: the commands in README.md, which test/backup.py runs.
+// 14. No stream leaves a capped basin by accident: `ecology.save_map`, and the claim below.
+// 15. No cut backup is used: the commands in README.md, which test/backup.py runs.
 
 import cores
 import settings
