@@ -4,39 +4,15 @@ import tasks
 import time
 import server/access_test { Customer }
 import server/request_search
-import server/scenarios {
-  Reply, TestClient, anonymous, as_user, day, kill, move_clock, start, wait,
-}
+import server/scenarios { Reply, TestClient, anonymous, day, kill, move_clock, start, wait }
 import server/two_worlds
+import ./scenes/helpers {
+  Department, accept, account_path, at, changed, coast_caps, coast_map, department, invite, joined,
+  kind_at, listed, log_in, moved, plan_for, protect, readme_department, readme_map, readme_tables,
+  revise, try_log_in, with_server, withdrawal,
+}
 
 with scenarios
-
-fn with_server(scene: fn()) {
-  scenarios.run(main, settings: ["ADMIN_NAME=admin", "ADMIN_PASSWORD=admin's long password"], scene)
-}
-
-fn try_log_in(name: Str, password: Str) -> Reply {
-  anonymous().post("/login", json.object().put("name", name).put("password", password).finish())
-}
-
-fn log_in(name: Str) -> TestClient {
-  as_user(name).with_login(try_log_in(name, "{name}'s long password"))
-}
-
-fn invite(admin: TestClient, name: Str, role: Role) -> Reply {
-  admin.post("/people", json.object().put("name", name).put("role", role.name).finish())
-}
-
-fn accept(invitation: Reply, name: Str) -> Reply {
-  body =
-    json.object().put("code", invitation.text_at("code")).put("password", "{name}'s long password")
-  anonymous().post("/join", body.finish())
-}
-
-fn joined(name: Str, role: Role) -> TestClient {
-  expect accept(invite(log_in("admin"), name, role), name).status() == 204
-  log_in(name)
-}
 
 test "an invitation works once, and the admin can change a role or remove its holder" {
   with_server(() => {
@@ -85,59 +61,21 @@ test "regrowth tables are checked, and outlast a crash" {
   })
 }
 
-// Row 0 feeds Creek, and row 1 feeds River, which Creek flows into. Row 2 feeds Coast, except for
-// its last cell.
-const map = """
-  \{"streams":[
-    \{"code":1,"name":"Salmon River"},
-    \{"code":2,"name":"Creek","flows_into":"Salmon River"},
-    \{"code":3,"name":"Coast"}],
-  "grid":[[2,2,2,2,2],[1,1,1,1,1],[3,3,3,3,null]]}
-  """
-
 test "the map reads back, and a bad one leaves it as it was" {
   with_server(() => {
     eve = joined("eve", :ecologist)
     expect eve.get("/map").int_at("streams.size") == 0
-    expect eve.put("/map", map).status() == 204
-    expect eve.put("/map", map.replace("null", "9")).status() == 400
-    expect joined("fay", :forester).put("/map", map).status() == 403
+    expect eve.put("/map", coast_map).status() == 204
+    expect eve.put("/map", coast_map.replace("null", "9")).status() == 400
+    expect joined("fay", :forester).put("/map", coast_map).status() == 403
     expect eve.get("/map").json_at("grid") == "[[2,2,2,2,2],[1,1,1,1,1],[3,3,3,3,null]]"
     expect eve.get("/map").text_at("streams.1.flows_into") == "Salmon River"
   })
 }
 
-data Department {
-  council: TestClient,
-  ecologist: TestClient,
-  forester: TestClient,
-  contractor: TestClient,
-}
-
-// Makes a person for each role, and supplies `map` and some tables.
-fn department() -> Department {
-  ecologist = joined("eve", :ecologist)
-  tables = `{"harvest":[100,60,20,0],"road":[100],"fire":[100,100,50,0]}`
-  expect ecologist.put("/map", map).status() == 204
-  expect ecologist.put("/regrowth", tables).status() == 204
-  Department {
-    council: joined("cal", :council),
-    ecologist,
-    forester: joined("fay", :forester),
-    contractor: joined("con", :contractor),
-  }
-}
-
-// Returns a request's body. `cells` is the inside of a JSON list.
-fn at(year: Int, cells: Str) -> Text { "\{\"year\":{year},\"cells\":[{cells}]}" }
-
-fn kind_at(kind: Str, year: Int, cells: Str) -> Text {
-  "\{\"kind\":\"{kind}\",\"year\":{year},\"cells\":[{cells}]}"
-}
-
 test "a fire is recorded with each of its cells once, even one that feeds no stream" {
   with_server(() => {
-    Department { forester, contractor, .. } = department()
+    Department { forester, contractor, .. } = department(coast_map)
     id = forester.post("/fires", at(2027, "[2,4],[0,1],[0,1]")).text_at("id")
     fire = contractor.get("/disturbances/{id}")
     expect fire.json_at("cells") == "[[0,1],[2,4]]" and fire.int_at("cell_count") == 2
@@ -152,7 +90,7 @@ test "a fire is recorded with each of its cells once, even one that feeds no str
 
 test "a fire that runs off the grid is refused whole, and the refusal names a cell" {
   with_server(() => {
-    forester = department().forester
+    forester = department(coast_map).forester
     refused = forester.post("/fires", at(2027, "[0,4],[0,5]"))
     expect refused.status() == 400 and refused.text_at("message").contains("[0,5]")
     expect forester.get("/disturbances").int_at("disturbances.size") == 0
@@ -161,7 +99,7 @@ test "a fire that runs off the grid is refused whole, and the refusal names a ce
 
 test "two plans may share a cell in one year" {
   with_server(() => {
-    forester = capped_department().forester
+    forester = department(coast_map, coast_caps).forester
     expect forester.post("/proposals", at(2028, "[1,0],[1,1]")).status() == 201
     expect forester.post("/proposals", at(2028, "[1,1],[1,2]")).status() == 201
   })
@@ -169,7 +107,7 @@ test "two plans may share a cell in one year" {
 
 test "only an ecologist records past work, and the list comes in pages" {
   with_server(() => {
-    Department { ecologist, forester, .. } = department()
+    Department { ecologist, forester, .. } = department(coast_map)
     expect forester.post("/history", kind_at("harvest", 2026, "[0,0]")).status() == 403
     expect ecologist.post("/history", kind_at("road", 1950, "[0,0]")).status() == 201
     expect ecologist.post("/history", kind_at("harvest", 2026, "[0,0]")).status() == 201
@@ -183,7 +121,7 @@ test "only an ecologist records past work, and the list comes in pages" {
 
 test "a fire is recorded even when it breaks a cap, and counts less as it regrows" {
   with_server(() => {
-    Department { council, forester, contractor, .. } = department()
+    Department { council, forester, contractor, .. } = department(coast_map)
     expect council.put("/caps/Salmon%20River", `{"percent":25}`).status() == 204
     expect forester.post("/fires", at(2027, "[0,0],[0,1],[0,2],[1,0]")).status() == 201
 
@@ -204,15 +142,15 @@ test "a fire is recorded even when it breaks a cap, and counts less as it regrow
 
 test "a cap stays on its stream through a new map, until the council lifts it" {
   with_server(() => {
-    Department { council, ecologist, .. } = department()
+    Department { council, ecologist, .. } = department(coast_map)
     expect council.put("/caps/Nowhere", `{"percent":20}`).status() == 404
     expect ecologist.put("/caps/Creek", `{"percent":20}`).status() == 403
     expect council.put("/caps/Creek", `{"percent":20}`).status() == 204
 
-    expect ecologist.put("/map", map.replace("2", "7")).status() == 204
+    expect ecologist.put("/map", coast_map.replace("2", "7")).status() == 204
     expect council.get("/basins").json_at("basins.1.cap_percent") == "20.00"
 
-    renamed = map.replace("Creek", "Brook/Spring")
+    renamed = coast_map.replace("Creek", "Brook/Spring")
     refused = ecologist.put("/map", renamed)
     expect refused.status() == 409 and refused.text_at("error") == "conflict"
     expect refused.text_at("message").contains("leaves out a stream that has a cap")
@@ -258,17 +196,9 @@ test "the council can cap any stream that the map accepts, and lift that cap" {
   })
 }
 
-// In this department, 3 of Salmon River's 10 cells may be open at once, and 2 of Creek's 5.
-fn capped_department() -> Department {
-  people = department()
-  expect people.council.put("/caps/Salmon%20River", `{"percent":30}`).status() == 204
-  expect people.council.put("/caps/Creek", `{"percent":40}`).status() == 204
-  people
-}
-
 test "a harvest that fits is approved, with the room that's left in each basin downstream" {
   with_server(() => {
-    Department { forester, contractor, .. } = capped_department()
+    Department { forester, contractor, .. } = department(coast_map, coast_caps)
     expected = `{"verdict":"fits","first_year":2028,"basins":[`
       + `{"stream":"Salmon River","cap_percent":30.00,"tightest_year":2028,"room_cells":2.0000},`
       + `{"stream":"Creek","cap_percent":40.00,"tightest_year":2028,"room_cells":1.0000}]}`
@@ -287,7 +217,7 @@ test "a harvest that fits is approved, with the room that's left in each basin d
 
 test "a harvest that fits its own creek but not the river is told the first year that fits" {
   with_server(() => {
-    Department { forester, .. } = capped_department()
+    Department { forester, .. } = department(coast_map, coast_caps)
     expect forester.post("/proposals", at(2028, "[1,0],[1,1],[1,2]")).status() == 201
 
     refused = forester.post("/proposals", at(2028, "[0,0],[0,1]"))
@@ -304,7 +234,7 @@ test "a harvest that fits its own creek but not the river is told the first year
 
 test "a road has to fit too, and since it never regrows, it can rule a harvest out for good" {
   with_server(() => {
-    Department { forester, .. } = capped_department()
+    Department { forester, .. } = department(coast_map, coast_caps)
     expect forester.post("/proposals", kind_at("road", 2027, "[0,0],[0,1],[0,2]")).status() == 409
     expect forester.post("/proposals", kind_at("road", 2027, "[0,0],[0,1]")).status() == 201
     expect forester.post("/proposals", at(2027, "[0,2]")).json_at("first_year") == "null"
@@ -313,7 +243,7 @@ test "a road has to fit too, and since it never regrows, it can rule a harvest o
 
 test "a proposal that can't be judged is refused" {
   with_server(() => {
-    Department { forester, .. } = capped_department()
+    Department { forester, .. } = department(coast_map, coast_caps)
     for path in ["/checks", "/proposals"] {
       expect forester.post(path, at(2026, "[0,0]")).text_at("error") == "bad_year"
       expect forester.post(path, at(2128, "[0,0]")).text_at("error") == "bad_year"
@@ -328,7 +258,7 @@ test "a proposal that can't be judged is refused" {
 
 test "of three proposals at once for the last of the room, only one is approved" {
   with_server(() => {
-    Department { forester, .. } = capped_department()
+    Department { forester, .. } = department(coast_map, coast_caps)
     statuses = simulate(only: [], () => tasks.map_index(3, column => {
       forester.post("/proposals", at(2028, "[0,{column}],[1,{column}]")).status()
     }))
@@ -337,13 +267,9 @@ test "of three proposals at once for the last of the room, only one is approved"
   })
 }
 
-fn protect(council: TestClient, cells: Str, reason: Str) -> Reply {
-  council.post("/protected-areas", "\{\"cells\":[{cells}],\"reason\":{json.quote(reason)}}")
-}
-
 test "no work is approved in a protected area until the council lifts it, but a fire is recorded" {
   with_server(() => {
-    Department { council, forester, .. } = capped_department()
+    Department { council, forester, .. } = department(coast_map, coast_caps)
     expect protect(forester, "[0,1]", "burial ground").status() == 403
     expect protect(council, "[9,9]", "burial ground").status() == 400
     id = protect(council, "[0,1],[2,4]", "burial ground").text_at("id")
@@ -364,7 +290,7 @@ test "no work is approved in a protected area until the council lifts it, but a 
 
 test "staff are shown why an area is protected, and contractors only where it is" {
   with_server(() => {
-    Department { council, ecologist, forester, contractor } = department()
+    Department { council, ecologist, forester, contractor } = department(coast_map)
     id = protect(council, "[0,1]", "burial ground").text_at("id")
     for path in ["/protected-areas", "/protected-areas/{id}"] {
       for staff in [council, ecologist, forester] {
@@ -382,8 +308,8 @@ test "staff are shown why an area is protected, and contractors only where it is
 test "nothing that a contractor is sent depends on why an area is protected" {
   set_time_limit(5m)
   two_worlds.run(with_server, worlds => {
-    Department { council, forester, contractor, .. } = capped_department()
-    plan = forester.post("/proposals", at(2030, "[0,1]")).text_at("id")
+    Department { council, forester, contractor, .. } = department(coast_map, coast_caps)
+    plan = plan_for(forester, 2030, "[0,1]")
     expect protect(council, "[1,0]", "camas").status() == 201
     _ = worlds.secretly_either(
       owner: council,
@@ -412,13 +338,13 @@ test "nothing that a contractor is sent depends on why an area is protected" {
 
 test "withdrawing a plan frees its room, but once its year has begun that takes an ecologist" {
   with_server(() => {
-    forester = capped_department().forester
-    first = forester.post("/proposals", at(2028, "[0,0],[0,1]")).text_at("id")
+    forester = department(coast_map, coast_caps).forester
+    first = plan_for(forester, 2028, "[0,0],[0,1]")
     expect forester.post("/proposals", at(2028, "[0,2],[0,3]")).status() == 409
     expect forester.post("/disturbances/{first}/withdraw", "").status() == 204
     expect forester.post("/disturbances/{first}/withdraw", "").status() == 409
     expect forester.get("/disturbances/{first}").text_at("withdrawn.by") == "fay"
-    second = forester.post("/proposals", at(2028, "[0,2],[0,3]")).text_at("id")
+    second = plan_for(forester, 2028, "[0,2],[0,3]")
 
     move_clock(day * 365)
     expect log_in("fay").post("/disturbances/{second}/withdraw", "").status() == 403
@@ -429,9 +355,9 @@ test "withdrawing a plan frees its room, but once its year has begun that takes 
 
 test "approved work is on hold for as long as it wouldn't be approved again" {
   with_server(() => {
-    Department { council, ecologist, forester, contractor } = capped_department()
-    soon = "/disturbances/{forester.post("/proposals", at(2028, "[0,0]")).text_at("id")}"
-    later = "/disturbances/{forester.post("/proposals", at(2040, "[0,1]")).text_at("id")}"
+    Department { council, ecologist, forester, contractor } = department(coast_map, coast_caps)
+    soon = "/disturbances/{plan_for(forester, 2028, "[0,0]")}"
+    later = "/disturbances/{plan_for(forester, 2040, "[0,1]")}"
 
     expect forester.post("/fires", at(2027, "[1,0],[1,1],[1,2]")).status() == 201
     expect contractor.get(soon).text_at("hold") == "over_cap"
@@ -444,7 +370,7 @@ test "approved work is on hold for as long as it wouldn't be approved again" {
     expect council.delete("/protected-areas/{area}").status() == 204
     expect contractor.get(later).text_at("status") == "approved"
 
-    expect ecologist.put("/map", map.replace("[2,2,2,2,2]", "[2,null,2,2,2]")).status() == 204
+    expect ecologist.put("/map", coast_map.replace("[2,2,2,2,2]", "[2,null,2,2,2]")).status() == 204
     expect contractor.get(later).text_at("hold") == "off_map"
 
     move_clock(day * 365 * 2)
@@ -454,7 +380,7 @@ test "approved work is on hold for as long as it wouldn't be approved again" {
 
 test "a list by status has each such record once, whatever lies between them" {
   with_server(() => {
-    Department { ecologist, forester, .. } = department()
+    Department { ecologist, forester, .. } = department(coast_map)
     var ids = Map<Text, List<Text>>()
     for _ in 0..2 {
       for status in ["observed", "withdrawn", "past", "approved"] {
@@ -486,9 +412,10 @@ test "a list by status has each such record once, whatever lies between them" {
 
 test "a grid of another size has to be confirmed, and what's recorded stays where it was" {
   with_server(() => {
-    Department { ecologist, .. } = department()
+    Department { ecologist, .. } = department(coast_map)
     expect ecologist.post("/fires", at(2027, "[1,0]")).status() == 201
-    wider = map.replace("2,2]", "2,2,2]").replace("1,1]", "1,1,1]").replace("null]", "null,3]")
+    wider =
+      coast_map.replace("2,2]", "2,2,2]").replace("1,1]", "1,1,1]").replace("null]", "null,3]")
     expect ecologist.put("/map", wider).text_at("error") == "resized"
     expect ecologist.put("/map?resize=true", wider).status() == 204
 
@@ -507,7 +434,7 @@ fn propose_once(forester: TestClient, column: Int) -> Reply {
 test "whatever fails, an approval is kept, a retry doesn't double it, and the cap holds" {
   set_time_limit(5m)
   with_server(() => {
-    forester = capped_department().forester
+    forester = department(coast_map, coast_caps).forester
     replies = simulate(() => tasks.map_index(3, column => propose_once(forester, column)))
 
     saved = forester.get("/disturbances")
@@ -544,7 +471,7 @@ fn set_up_colleagues(name: Str) -> Customer {
   former = log_in("{name}-spare")
   _ = admin.delete("/people/{spare_id}")
 
-  _ = ecologist.put("/map?resize=true", map)
+  _ = ecologist.put("/map?resize=true", coast_map)
   _ = ecologist.put("/regrowth", `{"harvest":[100,50,0],"road":[100],"fire":[100,0]}`)
   _ = ecologist.post("/history", kind_at("road", 1990, "[1,4]"))
   _ = council.put("/caps/Coast", `{"percent":40}`)
@@ -554,7 +481,7 @@ fn set_up_colleagues(name: Str) -> Customer {
   _ = forester.post("/fires", at(2027, "[2,0]"))
   _ = forester.post("/checks", at(2030, "[0,0]"))
   _ = forester.post("/proposals", at(2030, "[0,0]"))
-  plan = forester.post("/proposals", at(2031, "[2,1]")).text_at("id")
+  plan = plan_for(forester, 2031, "[2,1]")
   _ = forester.post("/disturbances/{plan}/withdraw", "")
   (moving, going) = (plan_for(forester, 2032, "[2,2]"), plan_for(forester, 2033, "[2,3]"))
   _ = revise(forester, [changed(moving, `"year":2034,"cells":[[2,1]]`), withdrawal(going)])
@@ -599,9 +526,9 @@ fn move_to_new_year(offset: Duration) {
 
 test "at midnight UTC at New Year, a plan for that year passes out of the foresters' hands" {
   with_server(() => {
-    planner = capped_department().forester
-    plans = ["[0,0]", "[0,1]"].map(cell => planner.post("/proposals", at(2028, cell)).text_at("id"))
-    ending = planner.post("/proposals", at(2027, "[2,0]")).text_at("id")
+    planner = department(coast_map, coast_caps).forester
+    plans = ["[0,0]", "[0,1]"].map(cell => plan_for(planner, 2028, cell))
+    ending = plan_for(planner, 2027, "[2,0]")
 
     move_to_new_year(-5s)
     (forester, ecologist) = (log_in("fay"), log_in("eve"))
@@ -621,7 +548,7 @@ test "at midnight UTC at New Year, a plan for that year passes out of the forest
 
 test "the years that may be proposed and recorded move on at midnight UTC at New Year" {
   with_server(() => {
-    _ = department()
+    _ = department(coast_map)
     move_to_new_year(-5s)
     (forester, ecologist) = (log_in("fay"), log_in("eve"))
     for year in [2027, 2028] {
@@ -644,10 +571,10 @@ test "the years that may be proposed and recorded move on at midnight UTC at New
 
 test "a first year may be the planning limit, and one past it is only given after New Year" {
   with_server(() => {
-    planner = capped_department().forester
+    planner = department(coast_map, coast_caps).forester
 
     // Each of these fills Creek's cap, and takes three years to regrow.
-    filled = planner.post("/proposals", at(2124, "[0,0],[0,1]")).text_at("id")
+    filled = plan_for(planner, 2124, "[0,0],[0,1]")
     stand = at(2125, "[0,2],[0,3]")
     for path in ["/checks", "/proposals"] {
       expect planner.post(path, stand).int_at("first_year") == 2127
@@ -669,24 +596,9 @@ test "a first year may be the planning limit, and one past it is only given afte
   })
 }
 
-const readme_tables = `{"harvest":[100,60,20,0],"road":[100],"fire":[100,100,50,0]}`
-
-const readme_map =
-  `{"streams":[{"code":1,"name":"River"},{"code":2,"name":"Creek","flows_into":"River"}],`
-    + `"grid":[[2,2,2,2,2],[1,1,1,1,1]]}`
-
-// This has README.md's map of ten cells and its tables, with River capped at 20%.
-fn readme_department() -> Department {
-  people = department()
-  expect people.ecologist.put("/map?resize=true", readme_map).status() == 204
-  expect people.ecologist.put("/regrowth", readme_tables).status() == 204
-  expect people.council.put("/caps/River", `{"percent":20}`).status() == 204
-  people
-}
-
 test "a table in fractions is refused, so it can't switch the caps off" {
   with_server(() => {
-    Department { ecologist, forester, .. } = readme_department()
+    Department { ecologist, forester, .. } = department(readme_map, [("River", 20)])
     fractions = `{"harvest":[1,0.6,0],"road":[100],"fire":[100,0]}`
     refused = ecologist.put("/regrowth", fractions)
     expect refused.status() == 400 and refused.text_at("message").contains("harvest")
@@ -721,20 +633,12 @@ test "each table has to begin above 1, and its later entries may be as low as 0"
   })
 }
 
-// Returns each row of a list as its id, its status and any hold.
-fn listed(reply: Reply) -> List<Text> {
-  expect reply.status() == 200
-  json.parse(reply.body).at("disturbances").items().map<Text>(row => {
-    "{row.at("id").text()} {row.at("status").text()} {row.at("hold").opt_text() else "-"}"
-  })
-}
-
 test "plans are listed as `planned`, with no hold, only when that's asked for" {
   with_server(() => {
-    Department { council, forester, contractor, .. } = readme_department()
-    a = forester.post("/proposals", at(2050, "[1,0]")).text_at("id")
-    b = forester.post("/proposals", at(2060, "[1,1]")).text_at("id")
-    c = forester.post("/proposals", at(2070, "[1,2]")).text_at("id")
+    Department { council, forester, contractor, .. } = department(readme_map, [("River", 20)])
+    a = plan_for(forester, 2050, "[1,0]")
+    b = plan_for(forester, 2060, "[1,1]")
+    c = plan_for(forester, 2070, "[1,2]")
     expect forester.post("/disturbances/{c}/withdraw", "").status() == 204
     fire = forester.post("/fires", at(2027, "[0,0]")).text_at("id")
     expect protect(council, "[1,1]", "camas").status() == 201
@@ -759,9 +663,9 @@ test "plans are listed as `planned`, with no hold, only when that's asked for" {
 
 test "a plan is listed as `planned` until its year has ended" {
   with_server(() => {
-    planner = department().forester
-    ending = planner.post("/proposals", at(2027, "[1,0]")).text_at("id")
-    coming = planner.post("/proposals", at(2028, "[1,1]")).text_at("id")
+    planner = department(coast_map).forester
+    ending = plan_for(planner, 2027, "[1,0]")
+    coming = plan_for(planner, 2028, "[1,1]")
 
     move_to_new_year(-5s)
     contractor = log_in("con")
@@ -772,17 +676,6 @@ test "a plan is listed as `planned` until its year has ended" {
     expect listed(contractor.get("/disturbances?status=planned")) == ["{coming} planned -"]
     expect listed(contractor.get("/disturbances?status=past")) == ["{ending} past -"]
   })
-}
-
-// This has README.md's map and tables, with River capped at 30%, so three cells may be open.
-fn replanning_department() -> Department {
-  people = readme_department()
-  expect people.council.put("/caps/River", `{"percent":30}`).status() == 204
-  people
-}
-
-fn plan_for(forester: TestClient, year: Int, cells: Str) -> Text {
-  forester.post("/proposals", at(year, cells)).text_at("id")
 }
 
 // Plans A, B and C, and a fire that puts A and B on hold.
@@ -805,7 +698,7 @@ fn river_room(year: Int, cells: Int) -> Text {
 
 test "a plan shows the room in its basins as things stand, and lists and other records don't" {
   with_server(() => {
-    Department { forester, contractor, .. } = replanning_department()
+    Department { forester, contractor, .. } = readme_department()
     Burned { a, b, c, fire } = plan_and_burn(forester)
 
     (held, clear) = (contractor.get("/disturbances/{a}"), contractor.get("/disturbances/{c}"))
@@ -826,34 +719,23 @@ test "a plan shows the room in its basins as things stand, and lists and other r
 
 test "a plan's basins are a check's, and only those that its cells still drain into" {
   with_server(() => {
-    Department { ecologist, forester, .. } = capped_department()
+    Department { ecologist, forester, .. } = department(coast_map, coast_caps)
     checked = forester.post("/checks", at(2030, "[0,1],[1,0]"))
     path = "/disturbances/{plan_for(forester, 2030, "[0,1],[1,0]")}"
     expect forester.get(path).json_at("basins") == checked.json_at("basins")
     expect forester.get("/disturbances/{plan_for(forester, 2030, "[2,0]")}").json_at("basins")
       == "[]"
 
-    expect ecologist.put("/map", map.replace("[2,2,2,2,2]", "[2,null,2,2,2]")).status() == 204
+    expect ecologist.put("/map", coast_map.replace("[2,2,2,2,2]", "[2,null,2,2,2]")).status() == 204
     off_map = forester.get(path)
     expect off_map.text_at("hold") == "off_map" and off_map.int_at("basins.size") == 1
     expect off_map.json_at("basins.0.room_cells") == "1.7000"
   })
 }
 
-// Returns one of a revision's changes. `rest` is the inside of a JSON object.
-fn changed(id: Str, rest: Str) -> Text { "\{\"id\":\"{id}\",{rest}}" }
-
-fn moved(id: Str, year: Int) -> Text { changed(id, "\"year\":{year}") }
-
-fn withdrawal(id: Str) -> Text { changed(id, `"withdraw":true`) }
-
-fn revise(forester: TestClient, changes: [Text]) -> Reply {
-  forester.post("/revisions", "\{\"changes\":[{changes.join(",")}]}")
-}
-
 test "a revision is refused whole for the first version that doesn't fit, counting those before" {
   with_server(() => {
-    forester = replanning_department().forester
+    forester = readme_department().forester
     Burned { a, b, .. } = plan_and_burn(forester)
     before = forester.get("/disturbances").body
 
@@ -868,7 +750,7 @@ test "a revision is refused whole for the first version that doesn't fit, counti
 
 test "plans can trade years together, and a new version keeps what its change leaves out" {
   with_server(() => {
-    forester = replanning_department().forester
+    forester = readme_department().forester
     d = plan_for(forester, 2037, "[1,0],[1,1],[1,2]")
     e = plan_for(forester, 2047, "[0,0],[0,1],[0,2]")
     alone = revise(forester, [moved(d, 2047)])
@@ -897,7 +779,7 @@ test "plans can trade years together, and a new version keeps what its change le
 
 test "a road is still a road once it's revised, and the reviser signs both versions" {
   with_server(() => {
-    planner = replanning_department().forester
+    planner = readme_department().forester
     road = planner.post("/proposals", kind_at("road", 2030, "[0,0]")).text_at("id")
     new = revise(joined("flo", :forester), [moved(road, 2027)]).text_at("changes.0.replaced_by")
 
@@ -928,7 +810,7 @@ fn plan_and_halt(people: Department) -> Halted {
 
 test "every change is checked before any is judged, and a refusal saves nothing" {
   with_server(() => {
-    people = replanning_department()
+    people = readme_department()
     Department { ecologist, forester, .. } = people
     Halted { f, g, h } = plan_and_halt(people)
     fire = forester.post("/fires", at(2027, "[0,0]")).text_at("id")
@@ -977,7 +859,7 @@ test "every change is checked before any is judged, and a refusal saves nothing"
 
 test "a fire can't be revised, even if the clock is set back to before its year" {
   with_server(() => {
-    fire = department().forester.post("/fires", at(2027, "[0,0]")).text_at("id")
+    fire = department(coast_map).forester.post("/fires", at(2027, "[0,0]")).text_at("id")
     move_clock(day * -365)
     expect revise(log_in("fay"), [moved(fire, 2030)]).status() == 400
   })
@@ -985,9 +867,9 @@ test "a fire can't be revised, even if the clock is set back to before its year"
 
 test "a plan that's off the map can't keep its cells, but can be given others" {
   with_server(() => {
-    Department { ecologist, forester, .. } = capped_department()
+    Department { ecologist, forester, .. } = department(coast_map, coast_caps)
     plan = plan_for(forester, 2030, "[0,1]")
-    expect ecologist.put("/map", map.replace("[2,2,2,2,2]", "[2,null,2,2,2]")).status() == 204
+    expect ecologist.put("/map", coast_map.replace("[2,2,2,2,2]", "[2,null,2,2,2]")).status() == 204
     expect revise(forester, [moved(plan, 2031)]).text_at("error") == "off_map"
     expect revise(forester, [changed(plan, `"cells":[[0,2]]`)]).status() == 201
   })
@@ -999,7 +881,7 @@ fn suggestion(changes: [Text], still_on_hold: [Text]) -> Text {
 
 test "a suggestion saves nothing, and its changes lift the holds once they're sent" {
   with_server(() => {
-    Department { forester, contractor, .. } = replanning_department()
+    Department { forester, contractor, .. } = readme_department()
     Burned { a, b, c, fire } = plan_and_burn(forester)
 
     // B stays in its year, though A was approved first.
@@ -1038,7 +920,7 @@ test "a suggestion saves nothing, and its changes lift the holds once they're se
 
 test "a suggestion withdraws what never fits, and names the plans that it can't help" {
   with_server(() => {
-    people = replanning_department()
+    people = readme_department()
     Halted { f, g, h } = plan_and_halt(people)
     expect people.contractor.get("/replan").body == suggestion([withdrawal(h)], [g])
     expect people.forester.post("/fires", at(2027, "[0,0]")).status() == 201
@@ -1048,7 +930,7 @@ test "a suggestion withdraws what never fits, and names the plans that it can't 
 
 test "suggested changes are judged afresh, so they're refused if the room has gone" {
   with_server(() => {
-    forester = replanning_department().forester
+    forester = readme_department().forester
     a = plan_and_burn(forester).a
     expect forester.get("/replan").body == suggestion([moved(a, 2030)], [])
     expect log_in("eve").post("/history", kind_at("road", 2027, "[0,3]")).status() == 201
@@ -1058,7 +940,7 @@ test "suggested changes are judged afresh, so they're refused if the room has go
 
 test "a plan may be put off to the planning limit, and no further" {
   with_server(() => {
-    Department { council, forester, .. } = replanning_department()
+    Department { council, forester, .. } = readme_department()
     plans = ["[0,0]", "[0,1]", "[0,2]"].map(cell => plan_for(forester, 2124, cell))
     expect council.put("/caps/River", `{"percent":10}`).status() == 204
     expected = suggestion([moved(plans[1], 2127), withdrawal(plans[2])], [])
@@ -1074,7 +956,7 @@ test "a plan may be put off to the planning limit, and no further" {
 // Each of these would take the last of the room in 2040.
 test "of a revision, a rival one and a proposal at the same moment, only one gets the room" {
   with_server(() => {
-    forester = replanning_department().forester
+    forester = readme_department().forester
     plans = [plan_for(forester, 2030, "[0,0],[0,1]"), plan_for(forester, 2035, "[0,2],[0,3]")]
     statuses = simulate(only: [], () => tasks.map_index(4, turn => match turn {
       3 => forester.post("/proposals", at(2040, "[1,0],[1,1]")).status()
@@ -1090,7 +972,7 @@ test "of a revision, a rival one and a proposal at the same moment, only one get
 test "whatever fails, a revision is saved whole or not at all, and a retry doesn't double it" {
   set_time_limit(5m)
   with_server(() => {
-    forester = replanning_department().forester.with_header("idempotency-key", "trade")
+    forester = readme_department().forester.with_header("idempotency-key", "trade")
     planner = log_in("fay")
     d = plan_for(planner, 2037, "[1,0],[1,1],[1,2]")
     e = plan_for(planner, 2047, "[0,0],[0,1],[0,2]")
@@ -1320,7 +1202,7 @@ test "a search gives just the matching rows of that person's full list, in order
 
 test "a fire or past work with a mistyped year is refused, and one from 1800 on is recorded" {
   with_server(() => {
-    Department { ecologist, forester, contractor, .. } = replanning_department()
+    Department { ecologist, forester, contractor, .. } = readme_department()
     burned = "[0,0],[0,1],[0,2]"
     for year in [27, 1027, 1799, 0, -27] {
       fire = forester.post("/fires", at(year, burned))
@@ -1348,18 +1230,14 @@ fn start_with_admin(name: Str) {
   start(["ADMIN_NAME={name}", "ADMIN_PASSWORD={name}'s long password"])
 }
 
-fn path_of(name: Str) -> Text {
-  "/people/{try_log_in(name, "{name}'s long password").text_at("id")}"
-}
-
 const as_contractor = `{"role":"contractor"}`
 
 test "a later admin can remove or demote an earlier one, and gains nothing else" {
   with_server(() => {
-    expect protect(replanning_department().council, "[0,4]", "eagle nest").status() == 201
+    expect protect(readme_department().council, "[0,4]", "eagle nest").status() == 201
     first = log_in("admin")
     start_with_admin("ada")
-    (ada, first_path, ada_path) = (log_in("ada"), path_of("admin"), path_of("ada"))
+    (ada, first_path, ada_path) = (log_in("ada"), account_path("admin"), account_path("ada"))
     people = ada.get("/people")
     for (position, name) in [(0, "admin"), (5, "ada")] {
       expect people.text_at("people.{position}.name") == name
@@ -1375,7 +1253,7 @@ test "a later admin can remove or demote an earlier one, and gains nothing else"
     areas = ada.get("/protected-areas")
     expect areas.int_at("protected_areas.size") == 1 and not areas.contains("eagle")
     expect invite(ada, "third", :admin).status() == 400
-    expect ada.put("{path_of("con")}/role", `{"role":"admin"}`).status() == 400
+    expect ada.put("{account_path("con")}/role", `{"role":"admin"}`).status() == 400
     expect invite(ada, "admin", :contractor).text_at("error") == "taken"
 
     expect ada.delete(first_path).status() == 204
@@ -1404,7 +1282,7 @@ data Appointee { name: Text, client: TestClient, path: Text, standing: Standing 
 
 fn appoint(name: Str) -> Appointee {
   start_with_admin(name)
-  Appointee { name, client: log_in(name), path: path_of(name) }
+  Appointee { name, client: log_in(name), path: account_path(name) }
 }
 
 // The status that's due when one of these people demotes or removes another, or themselves.
@@ -1511,7 +1389,7 @@ fn names_a_reroute(reply: Reply, stream: Str, capped: Str) -> Bool {
 
 test "a map that takes a creek out from under its cap has to be confirmed" {
   with_server(() => {
-    Department { ecologist, forester, .. } = replanning_department()
+    Department { ecologist, forester, .. } = readme_department()
     saved = ecologist.get("/map").body
     forgotten = readme_map.replace(`,"flows_into":"River"`, "")
     for sent in [forgotten, readme_map.replace(`"flows_into":"River"`, `"flows_into":null`)] {
@@ -1543,7 +1421,7 @@ test "a map that takes a creek out from under its cap has to be confirmed" {
 
 test "a creek may reach its capped river through another stream, and leave one with no cap" {
   with_server(() => {
-    Department { council, ecologist, .. } = replanning_department()
+    Department { council, ecologist, .. } = readme_department()
     forked = `{"streams":[{"code":1,"name":"River"},{"code":2,"name":"Creek","flows_into":"Fork"},`
       + `{"code":3,"name":"Fork","flows_into":"River"}],"grid":[[2,2,2,2,3],[1,1,1,1,1]]}`
     expect ecologist.put("/map", forked).status() == 204
@@ -1558,7 +1436,7 @@ test "a creek may reach its capped river through another stream, and leave one w
 
 test "a map isn't checked for renamed streams, or for cells that change streams" {
   with_server(() => {
-    ecologist = replanning_department().ecologist
+    ecologist = readme_department().ecologist
     renamed = readme_map.replace(`"Creek","flows_into":"River"`, `"Brook"`)
     expect ecologist.put("/map", renamed).status() == 204
     expect ecologist.put("/map", renamed.replace("[1,1,1,1,1]", "[1,2,2,2,2]")).status() == 204
@@ -1567,7 +1445,7 @@ test "a map isn't checked for renamed streams, or for cells that change streams"
 
 test "a reroute's message has the stream's name as it was sent" {
   with_server(() => {
-    ecologist = replanning_department().ecologist
+    ecologist = readme_department().ecologist
     named = readme_map.replace("Creek", `x̌ʷəlč \"Creek\"`)
     expect ecologist.put("/map", named).status() == 204
     refused = ecologist.put("/map", named.replace(`,"flows_into":"River"`, ""))
@@ -1595,7 +1473,7 @@ test "a repeated invitation is saved once, and its code is never sent again" {
 
 test "a repeated proposal gets its first reply if that was saved, and is judged again if not" {
   with_server(() => {
-    Department { council, forester, .. } = replanning_department()
+    Department { council, forester, .. } = readme_department()
     keyed = forester.with_header("idempotency-key", "one")
     first = keyed.post("/proposals", at(2028, "[0,0]"))
     repeat = keyed.post("/proposals", at(2028, "[0,0]"))
@@ -1618,9 +1496,9 @@ test "a repeated proposal gets its first reply if that was saved, and is judged 
 test "a repeat from someone who has since been demoted says so, and the write stays" {
   with_server(() => {
     admin = log_in("admin")
-    forester = replanning_department().forester.with_header("idempotency-key", "one")
-    plan = forester.post("/proposals", at(2028, "[0,0]")).text_at("id")
-    expect admin.put("{path_of("fay")}/role", `{"role":"contractor"}`).status() == 204
+    forester = readme_department().forester.with_header("idempotency-key", "one")
+    plan = plan_for(forester, 2028, "[0,0]")
+    expect admin.put("{account_path("fay")}/role", `{"role":"contractor"}`).status() == 204
     repeat = forester.post("/proposals", at(2028, "[0,0]"))
     expect repeat.status() == 409 and repeat.text_at("error") == "role_lowered"
     expect listed(admin.get("/disturbances")) == ["{plan} approved -"]
