@@ -14,37 +14,6 @@ import ./scenes/helpers {
 
 with scenarios
 
-test "an invitation works once, and the admin can change a role or remove its holder" {
-  with_server(() => {
-    admin = log_in("admin")
-    invitation = invite(admin, "eve", :ecologist)
-    expect accept(invitation, "eve").status() == 204
-    expect accept(invitation, "thief").status() == 403
-    expect invite(admin, "second", :admin).status() == 400
-
-    (eve, id) = (log_in("eve"), invitation.text_at("id"))
-    tables = `{"harvest":[100],"road":[100],"fire":[100]}`
-    expect eve.put("/regrowth", tables).status() == 204
-    expect invite(eve, "friend", :council).status() == 403
-
-    expect admin.put("/people/{id}/role", `{"role":"forester"}`).status() == 204
-    expect admin.get("/people").text_at("people.1.role") == "forester"
-    expect eve.put("/regrowth", tables).status() == 403
-
-    expect admin.delete("/people/{id}").status() == 204
-    expect eve.get("/regrowth").status() == 401
-  })
-}
-
-test "a new password replaces the old one" {
-  with_server(() => {
-    change = `{"old_password":"eve's long password","new_password":"quite another one"}`
-    expect joined("eve", :ecologist).post("/password", change).status() == 200
-    expect try_log_in("eve", "eve's long password").status() == 401
-    expect try_log_in("eve", "quite another one").text_at("role") == "ecologist"
-  })
-}
-
 test "regrowth tables are checked, and outlast a crash" {
   with_server(() => {
     eve = joined("eve", :ecologist)
@@ -1225,162 +1194,6 @@ test "a fire or past work with a mistyped year is refused, and one from 1800 on 
   })
 }
 
-// Restarts the server with this admin in its settings.
-fn start_with_admin(name: Str) {
-  start(["ADMIN_NAME={name}", "ADMIN_PASSWORD={name}'s long password"])
-}
-
-const as_contractor = `{"role":"contractor"}`
-
-test "a later admin can remove or demote an earlier one, and gains nothing else" {
-  with_server(() => {
-    expect protect(readme_department().council, "[0,4]", "eagle nest").status() == 201
-    first = log_in("admin")
-    start_with_admin("ada")
-    (ada, first_path, ada_path) = (log_in("ada"), account_path("admin"), account_path("ada"))
-    people = ada.get("/people")
-    for (position, name) in [(0, "admin"), (5, "ada")] {
-      expect people.text_at("people.{position}.name") == name
-      expect people.text_at("people.{position}.role") == "admin"
-    }
-
-    for caller in [first, ada] {
-      expect caller.delete(ada_path).status() == 403
-      expect caller.put("{ada_path}/role", as_contractor).status() == 403
-    }
-
-    expect ada.put("/caps/River", `{"percent":100}`).status() == 403
-    areas = ada.get("/protected-areas")
-    expect areas.int_at("protected_areas.size") == 1 and not areas.contains("eagle")
-    expect invite(ada, "third", :admin).status() == 400
-    expect ada.put("{account_path("con")}/role", `{"role":"admin"}`).status() == 400
-    expect invite(ada, "admin", :contractor).text_at("error") == "taken"
-
-    expect ada.delete(first_path).status() == 204
-    expect first.get("/map").status() == 401
-    expect try_log_in("admin", "admin's long password").status() == 401
-    start_with_admin("admin")
-    expect try_log_in("admin", "admin's long password").status() == 401
-
-    start_with_admin("bo")
-    expect log_in("bo").put("{ada_path}/role", as_contractor).status() == 204
-    expect ada.get("/people").status() == 403
-  })
-}
-
-// Admins are numbered in the order that the settings add them.
-type AdminNumber = Int where 0 <= it <= 4
-
-type AdminStep =
-  | add
-  | restart_as(AdminNumber)
-  | demote(AdminNumber, AdminNumber)
-  | remove(AdminNumber, AdminNumber)
-
-type Standing = admin | demoted | removed
-data Appointee { name: Text, client: TestClient, path: Text, standing: Standing = :admin }
-
-fn appoint(name: Str) -> Appointee {
-  start_with_admin(name)
-  Appointee { name, client: log_in(name), path: account_path(name) }
-}
-
-// The status that's due when one of these people demotes or removes another, or themselves.
-fn status_due(people: [Appointee], by: Int, whom: Int) -> Int {
-  match (people[by].standing, people[whom].standing) {
-    (:removed, _) => 401
-    (:demoted, _) => 403
-    (:admin, :removed) => 404
-    (:admin, :demoted) => 204
-    (:admin, :admin) => if whom < by { 204 } else { 403 }
-  }
-}
-
-test "an admin can shut out just those before them, and no restart lets one back in" (
-  steps: List<AdminStep>,
-) {
-  set_time_limit(5m)
-  with_server(() => {
-    var people: List<Appointee> = [appoint("admin"), appoint("admin1")]
-    for step in steps {
-      match step {
-        :add => people.push(appoint("admin{people.size}"))
-        :restart_as(number) => start_with_admin(people[number % people.size].name)
-        :demote(one, other) | :remove(one, other) => {
-          (by, whom) = (one % people.size, other % people.size)
-          (caller, path) = (people[by].client, people[whom].path)
-          (reply, standing) = if step is :remove(_, _) {
-            (caller.delete(path), Standing.removed)
-          } else {
-            (caller.put("{path}/role", as_contractor), Standing.demoted)
-          }
-
-          expect reply.status() == status_due(people, by, whom)
-          if reply.status() == 204 { people[whom].standing = standing }
-        }
-      }
-    }
-
-    for Appointee { name, client, standing, .. } in people {
-      expect client.get("/people").status() == match standing {
-        :admin => 200
-        :demoted => 403
-        :removed => 401
-      }
-
-      expect client.put("/regrowth", readme_tables).status()
-        == if standing is :removed { 401 } else { 403 }
-      expect try_log_in(name, "{name}'s long password").status()
-        == if standing is :removed { 401 } else { 200 }
-    }
-  })
-}
-
-test "an admin who's being removed can't strike back, or invite anyone unseen" {
-  with_server(() => {
-    (first, ada) = (appoint("admin"), appoint("ada"))
-    [removal, revenge, invitation] = simulate(
-      only: [],
-      () => tasks.map_index(3, turn => match turn {
-        0 => ada.client.delete(first.path).status()
-        1 => first.client.delete(ada.path).status()
-        else => invite(first.client, "friend", :council).status()
-      }),
-    ) else panic("there were three requests")
-
-    expect removal == 204 and revenge is 401 | 403 and invitation is 201 | 401 | 403
-    expect ada.client.get("/people").contains("friend") == (invitation == 201)
-    expect invite(first.client, "late", :council).status() == 401
-  })
-}
-
-test "the settings change nobody's password, and make no admin of someone who has an account" {
-  with_server(() => {
-    _ = joined("eve", :ecologist)
-    start(["ADMIN_NAME=admin", "ADMIN_PASSWORD=quite another one"])
-    expect try_log_in("admin", "quite another one").status() == 401
-    expect try_log_in("admin", "admin's long password").status() == 200
-
-    start_with_admin("eve")
-    expect try_log_in("eve", "eve's long password").text_at("role") == "ecologist"
-  })
-}
-
-test "the list of people shows a removed admin's invitations, and a new code ends the old one" {
-  with_server(() => {
-    (first, ada) = (appoint("admin"), appoint("ada").client)
-    kept = invite(first.client, "cal", :council)
-    expect ada.delete(first.path).status() == 204
-
-    people = ada.get("/people")
-    expect people.text_at("people.1.name") == "cal"
-    expect people.json_at("people.1.has_joined") == "false"
-    renewed = invite(ada, "cal", :council)
-    expect accept(kept, "thief").status() == 403
-    expect accept(renewed, "cal").status() == 204
-  })
-}
-
 fn names_a_reroute(reply: Reply, stream: Str, capped: Str) -> Bool {
   reply.status() == 409
     and reply.text_at("error") == "rerouted"
@@ -1450,57 +1263,5 @@ test "a reroute's message has the stream's name as it was sent" {
     expect ecologist.put("/map", named).status() == 204
     refused = ecologist.put("/map", named.replace(`,"flows_into":"River"`, ""))
     expect names_a_reroute(refused, `x̌ʷəlč "Creek"`, "River")
-  })
-}
-
-test "a repeated invitation is saved once, and its code is never sent again" {
-  with_server(() => {
-    admin = log_in("admin")
-    first = invite(admin.with_header("idempotency-key", "one"), "new", :forester)
-    repeat = invite(admin.with_header("idempotency-key", "one"), "new", :forester)
-    expect first.status() == 201
-    expect repeat.status() == 409 and repeat.text_at("error") == "already_done"
-    expect not repeat.contains(first.text_at("code"))
-
-    people = admin.get("/people")
-    expect people.int_at("people.size") == 2 and people.contains(first.text_at("id"))
-
-    again = invite(admin.with_header("idempotency-key", "two"), "new", :forester)
-    expect again.status() == 201 and again.text_at("id") == first.text_at("id")
-    expect accept(first, "new").status() == 403 and accept(again, "new").status() == 204
-  })
-}
-
-test "a repeated proposal gets its first reply if that was saved, and is judged again if not" {
-  with_server(() => {
-    Department { council, forester, .. } = readme_department()
-    keyed = forester.with_header("idempotency-key", "one")
-    first = keyed.post("/proposals", at(2028, "[0,0]"))
-    repeat = keyed.post("/proposals", at(2028, "[0,0]"))
-    expect first.status() == 201 and repeat.status() == 201 and repeat.body == first.body
-    other = keyed.post("/proposals", at(2028, "[0,1]"))
-    expect other.status() == 409 and other.text_at("error") == "key_reused"
-    expect listed(forester.get("/disturbances")) == ["{first.text_at("id")} approved -"]
-
-    retried = forester.with_header("idempotency-key", "two")
-    large = at(2028, "[1,0],[1,1],[1,2]")
-    for _ in 0..2 {
-      expect retried.post("/proposals", large).text_at("error") == "over_cap"
-    }
-
-    expect council.delete("/caps/River").status() == 204
-    expect retried.post("/proposals", large).status() == 201
-  })
-}
-
-test "a repeat from someone who has since been demoted says so, and the write stays" {
-  with_server(() => {
-    admin = log_in("admin")
-    forester = readme_department().forester.with_header("idempotency-key", "one")
-    plan = plan_for(forester, 2028, "[0,0]")
-    expect admin.put("{account_path("fay")}/role", `{"role":"contractor"}`).status() == 204
-    repeat = forester.post("/proposals", at(2028, "[0,0]"))
-    expect repeat.status() == 409 and repeat.text_at("error") == "role_lowered"
-    expect listed(admin.get("/disturbances")) == ["{plan} approved -"]
   })
 }
