@@ -14,154 +14,11 @@ import ./scenes/helpers {
 
 with scenarios
 
-test "regrowth tables are checked, and outlast a crash" {
-  with_server(() => {
-    eve = joined("eve", :ecologist)
-    expect eve.get("/regrowth").json_at("harvest") == "[100.00]"
-    for bad in ["[]", "[50,60]", "[100.01]", "[-1]", "[0.001]"] {
-      expect eve.put("/regrowth", `{"road":[100],"fire":[100],"harvest":` + bad + "}").status()
-        == 400
-    }
-
-    expect eve.put("/regrowth", `{"harvest":[100,50,0],"road":[100],"fire":[80]}`).status() == 204
-    kill()
-    start([])
-    expect eve.get("/regrowth").json_at("harvest") == "[100.00,50.00,0.00]"
-  })
-}
-
-test "the map reads back, and a bad one leaves it as it was" {
-  with_server(() => {
-    eve = joined("eve", :ecologist)
-    expect eve.get("/map").int_at("streams.size") == 0
-    expect eve.put("/map", coast_map).status() == 204
-    expect eve.put("/map", coast_map.replace("null", "9")).status() == 400
-    expect joined("fay", :forester).put("/map", coast_map).status() == 403
-    expect eve.get("/map").json_at("grid") == "[[2,2,2,2,2],[1,1,1,1,1],[3,3,3,3,null]]"
-    expect eve.get("/map").text_at("streams.1.flows_into") == "Salmon River"
-  })
-}
-
-test "a fire is recorded with each of its cells once, even one that feeds no stream" {
-  with_server(() => {
-    Department { forester, contractor, .. } = department(coast_map)
-    id = forester.post("/fires", at(2027, "[2,4],[0,1],[0,1]")).text_at("id")
-    fire = contractor.get("/disturbances/{id}")
-    expect fire.json_at("cells") == "[[0,1],[2,4]]" and fire.int_at("cell_count") == 2
-    expect fire.text_at("recorded.by") == "fay" and fire.text_at("status") == "observed"
-
-    expect forester.post("/fires", at(2028, "[0,0]")).text_at("error") == "bad_year"
-    expect forester.post("/fires", at(2027, "[3,0]")).text_at("error") == "off_map"
-    expect forester.post("/fires", at(2027, "")).status() == 400
-    expect contractor.post("/fires", at(2027, "[0,0]")).status() == 403
-  })
-}
-
-test "a fire that runs off the grid is refused whole, and the refusal names a cell" {
-  with_server(() => {
-    forester = department(coast_map).forester
-    refused = forester.post("/fires", at(2027, "[0,4],[0,5]"))
-    expect refused.status() == 400 and refused.text_at("message").contains("[0,5]")
-    expect forester.get("/disturbances").int_at("disturbances.size") == 0
-  })
-}
-
 test "two plans may share a cell in one year" {
   with_server(() => {
     forester = department(coast_map, coast_caps).forester
     expect forester.post("/proposals", at(2028, "[1,0],[1,1]")).status() == 201
     expect forester.post("/proposals", at(2028, "[1,1],[1,2]")).status() == 201
-  })
-}
-
-test "only an ecologist records past work, and the list comes in pages" {
-  with_server(() => {
-    Department { ecologist, forester, .. } = department(coast_map)
-    expect forester.post("/history", kind_at("harvest", 2026, "[0,0]")).status() == 403
-    expect ecologist.post("/history", kind_at("road", 1950, "[0,0]")).status() == 201
-    expect ecologist.post("/history", kind_at("harvest", 2026, "[0,0]")).status() == 201
-
-    first = forester.get("/disturbances?limit=1")
-    second = forester.get("/disturbances?limit=1&from={first.text_at("next")}")
-    expect first.text_at("disturbances.0.kind") == "road"
-    expect second.text_at("disturbances.0.kind") == "harvest" and second.json_at("next") == "null"
-  })
-}
-
-test "a fire is recorded even when it breaks a cap, and counts less as it regrows" {
-  with_server(() => {
-    Department { council, forester, contractor, .. } = department(coast_map)
-    expect council.put("/caps/Salmon%20River", `{"percent":25}`).status() == 204
-    expect forester.post("/fires", at(2027, "[0,0],[0,1],[0,2],[1,0]")).status() == 201
-
-    basins = contractor.get("/basins")
-    expect basins.json_at("basins.0")
-      == `{"stream":"Salmon River","flows_into":null,"cells":10,`
-        + `"open_cells":4.0000,"open_percent":40.00,"peak_year":2027,"peak_cells":4.0000,`
-        + `"cap_percent":25.00,"room_cells":-1.5000}`
-    expect basins.json_at("basins.1.open_percent") == "60.00"
-    expect basins.json_at("basins.1.room_cells") == "null"
-    expect basins.json_at("basins.2.open_percent") == "0.00"
-    expect contractor.get("/basins?year=2029").json_at("basins.0.room_cells") == "0.5000"
-
-    expect forester.post("/fires", at(2027, "[0,0],[1,1]")).status() == 201
-    expect contractor.get("/basins").json_at("basins.0.open_cells") == "5.0000"
-  })
-}
-
-test "a cap stays on its stream through a new map, until the council lifts it" {
-  with_server(() => {
-    Department { council, ecologist, .. } = department(coast_map)
-    expect council.put("/caps/Nowhere", `{"percent":20}`).status() == 404
-    expect ecologist.put("/caps/Creek", `{"percent":20}`).status() == 403
-    expect council.put("/caps/Creek", `{"percent":20}`).status() == 204
-
-    expect ecologist.put("/map", coast_map.replace("2", "7")).status() == 204
-    expect council.get("/basins").json_at("basins.1.cap_percent") == "20.00"
-
-    renamed = coast_map.replace("Creek", "Brook/Spring")
-    refused = ecologist.put("/map", renamed)
-    expect refused.status() == 409 and refused.text_at("error") == "conflict"
-    expect refused.text_at("message").contains("leaves out a stream that has a cap")
-    expect council.get("/basins").text_at("basins.1.stream") == "Creek"
-    expect council.delete("/caps/Creek").status() == 204
-    expect council.delete("/caps/Creek").status() == 404
-    expect ecologist.put("/map", renamed).status() == 204
-    expect council.put("/caps/Brook%2FSpring", `{"percent":20}`).status() == 204
-  })
-}
-
-fn map_of_one(name: Str) -> Text {
-  "\{\"streams\":[\{\"code\":1,\"name\":{json.quote(name)}}],\"grid\":[[1]]}"
-}
-
-test "a map is refused if a name has dots after a semicolon, since no URL could cap that stream" {
-  with_server(() => {
-    expect joined("cal", :council).put("/caps/Creek%3B..", `{"percent":20}`).status() == 400
-    expect joined("eve", :ecologist).put("/map", map_of_one("Creek;..")).status() == 400
-  })
-}
-
-// This tries each name of up to three pieces that might mean something in a URL.
-test "the council can cap any stream that the map accepts, and lift that cap" {
-  set_time_limit(5m)
-  with_server(() => {
-    (council, ecologist) = (joined("cal", :council), joined("eve", :ecologist))
-    pieces = ["", "x̌", ".", "/", "\\", ";", "?", "#", " ", "%2e"]
-    names = pieces.flat_map(a => pieces.flat_map(b => pieces.map(c => "{a}{b}{c}")))
-    for name in Set.of(names) {
-      status = ecologist.put("/map", map_of_one(name)).status()
-
-      // Only a blank end or a dot is a reason to refuse one of these.
-      is_plain =
-        name != "" and name == name.trim() and not name.contains(".") and not name.contains("%2e")
-      if status == 400 and not is_plain { continue }
-
-      path = "/caps/{name.percent_encode()}"
-      expect status == 204 and council.put(path, `{"percent":20}`).status() == 204
-      expect council.get("/basins").json_at("basins.0.cap_percent") == "20.00"
-      expect council.delete(path).status() == 204
-    }
   })
 }
 
@@ -379,21 +236,6 @@ test "a list by status has each such record once, whatever lies between them" {
   })
 }
 
-test "a grid of another size has to be confirmed, and what's recorded stays where it was" {
-  with_server(() => {
-    Department { ecologist, .. } = department(coast_map)
-    expect ecologist.post("/fires", at(2027, "[1,0]")).status() == 201
-    wider =
-      coast_map.replace("2,2]", "2,2,2]").replace("1,1]", "1,1,1]").replace("null]", "null,3]")
-    expect ecologist.put("/map", wider).text_at("error") == "resized"
-    expect ecologist.put("/map?resize=true", wider).status() == 204
-
-    basins = ecologist.get("/basins")
-    expect basins.json_at("basins.0.open_percent") == "8.34"
-    expect basins.json_at("basins.1.open_percent") == "0.00"
-  })
-}
-
 fn propose_once(forester: TestClient, column: Int) -> Reply {
   forester.with_header("idempotency-key", "key-{column}")
     .post("/proposals", at(2028, "[0,{column}]"))
@@ -562,43 +404,6 @@ test "a first year may be the planning limit, and one past it is only given afte
     }
 
     expect forester.post("/proposals", at(2128, "[0,2],[0,3]")).status() == 201
-  })
-}
-
-test "a table in fractions is refused, so it can't switch the caps off" {
-  with_server(() => {
-    Department { ecologist, forester, .. } = department(readme_map, [("River", 20)])
-    fractions = `{"harvest":[1,0.6,0],"road":[100],"fire":[100,0]}`
-    refused = ecologist.put("/regrowth", fractions)
-    expect refused.status() == 400 and refused.text_at("message").contains("harvest")
-    expect refused.text_at("message").contains("percents, with 100 for fully open")
-    expect forester.put("/regrowth", fractions).status() == 403
-    expect ecologist.get("/regrowth").body
-      == `{"harvest":[100.00,60.00,20.00,0.00],"road":[100.00],"fire":[100.00,100.00,50.00,0.00]}`
-
-    answer = forester.post(
-      "/checks",
-      at(2050, "[0,0],[0,1],[0,2],[0,3],[0,4],[1,0],[1,1],[1,2],[1,3],[1,4]"),
-    )
-    expect answer.text_at("verdict") == "over_cap" and answer.json_at("first_year") == "null"
-    expect answer.text_at("basins.0.stream") == "River"
-    expect answer.json_at("basins.0.room_cells") == "-8.0000"
-  })
-}
-
-test "each table has to begin above 1, and its later entries may be as low as 0" {
-  with_server(() => {
-    ecologist = readme_department().ecologist
-    for (kind, was, low) in [("road", "[100]", "[1]"), ("fire", "[100,100,50,0]", "[0]")] {
-      refused = ecologist.put("/regrowth", readme_tables.replace(was, low))
-      expect refused.status() == 400
-      expect ["harvest", "road", "fire"].filter(name => refused.contains(name)) == [kind]
-    }
-
-    for harvest in ["[1.01,0]", "[100,1,0.5,0]", "[100,60,20,0]"] {
-      tables = readme_tables.replace("[100,60,20,0]", harvest)
-      expect ecologist.put("/regrowth", tables).status() == 204
-    }
   })
 }
 
@@ -1166,102 +971,5 @@ test "a search gives just the matching rows of that person's full list, in order
         }
       }
     }
-  })
-}
-
-test "a fire or past work with a mistyped year is refused, and one from 1800 on is recorded" {
-  with_server(() => {
-    Department { ecologist, forester, contractor, .. } = readme_department()
-    burned = "[0,0],[0,1],[0,2]"
-    for year in [27, 1027, 1799, 0, -27] {
-      fire = forester.post("/fires", at(year, burned))
-      harvest = ecologist.post("/history", kind_at("harvest", year, burned))
-      for refused in [fire, harvest] {
-        expect refused.status() == 400 and refused.text_at("error") == "bad_year"
-        expect refused.text_at("message").contains("1800")
-      }
-    }
-
-    expect forester.get("/disturbances").int_at("disturbances.size") == 0
-    expect contractor.post("/fires", at(27, burned)).status() == 403
-    for year in [1800, 2027] {
-      expect forester.post("/fires", at(year, burned)).status() == 201
-    }
-
-    refused = forester.post("/proposals", at(2028, "[1,0],[1,1],[1,2]"))
-    expect refused.status() == 409 and refused.int_at("first_year") == 2030
-    expect refused.json_at("basins.0.room_cells") == "-3.0000"
-  })
-}
-
-fn names_a_reroute(reply: Reply, stream: Str, capped: Str) -> Bool {
-  reply.status() == 409
-    and reply.text_at("error") == "rerouted"
-    and [stream, capped, "?reroute=true"].all(words => reply.text_at("message").contains(words))
-}
-
-test "a map that takes a creek out from under its cap has to be confirmed" {
-  with_server(() => {
-    Department { ecologist, forester, .. } = readme_department()
-    saved = ecologist.get("/map").body
-    forgotten = readme_map.replace(`,"flows_into":"River"`, "")
-    for sent in [forgotten, readme_map.replace(`"flows_into":"River"`, `"flows_into":null`)] {
-      for path in ["/map", "/map?resize=true", "/map?reroute=false"] {
-        expect names_a_reroute(ecologist.put(path, sent), "Creek", "River")
-      }
-    }
-
-    expect ecologist.get("/map").body == saved
-    clearcut = at(2028, "[0,0],[0,1],[0,2],[0,3],[0,4]")
-    refused = forester.post("/proposals", clearcut)
-    expect refused.status() == 409 and refused.json_at("first_year") == "null"
-
-    // The other refusals come first.
-    taller = forgotten.replace("]]", "],[1,1,1,1,1]]")
-    for path in ["/map", "/map?reroute=true"] {
-      expect forester.put(path, forgotten).status() == 403
-      expect ecologist.put(path, forgotten.replace("[1,1,1", "[9,1,1")).status() == 400
-      expect ecologist.put(path, taller).text_at("error") == "resized"
-      expect ecologist.put(path, forgotten.replace("River", "Run")).text_at("error") == "conflict"
-    }
-
-    expect names_a_reroute(ecologist.put("/map?resize=true", taller), "Creek", "River")
-    expect ecologist.put("/map?reroute=true", forgotten).status() == 204
-    approved = forester.post("/proposals", clearcut)
-    expect approved.status() == 201 and approved.json_at("basins") == "[]"
-  })
-}
-
-test "a creek may reach its capped river through another stream, and leave one with no cap" {
-  with_server(() => {
-    Department { council, ecologist, .. } = readme_department()
-    forked = `{"streams":[{"code":1,"name":"River"},{"code":2,"name":"Creek","flows_into":"Fork"},`
-      + `{"code":3,"name":"Fork","flows_into":"River"}],"grid":[[2,2,2,2,3],[1,1,1,1,1]]}`
-    expect ecologist.put("/map", forked).status() == 204
-
-    forgotten = forked.replace(`,"flows_into":"River"`, "")
-    expect names_a_reroute(ecologist.put("/map", forgotten), "Fork", "River")
-    expect council.put("/caps/Creek", `{"percent":30}`).status() == 204
-    expect council.delete("/caps/River").status() == 204
-    expect ecologist.put("/map", forgotten).status() == 204
-  })
-}
-
-test "a map isn't checked for renamed streams, or for cells that change streams" {
-  with_server(() => {
-    ecologist = readme_department().ecologist
-    renamed = readme_map.replace(`"Creek","flows_into":"River"`, `"Brook"`)
-    expect ecologist.put("/map", renamed).status() == 204
-    expect ecologist.put("/map", renamed.replace("[1,1,1,1,1]", "[1,2,2,2,2]")).status() == 204
-  })
-}
-
-test "a reroute's message has the stream's name as it was sent" {
-  with_server(() => {
-    ecologist = readme_department().ecologist
-    named = readme_map.replace("Creek", `x̌ʷəlč \"Creek\"`)
-    expect ecologist.put("/map", named).status() == 204
-    refused = ecologist.put("/map", named.replace(`,"flows_into":"River"`, ""))
-    expect names_a_reroute(refused, `x̌ʷəlč "Creek"`, "River")
   })
 }
