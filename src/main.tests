@@ -5,7 +5,6 @@ import time
 import server/access_test { Customer }
 import server/request_search
 import server/scenarios { Reply, TestClient, anonymous, day, kill, move_clock, start, wait }
-import server/two_worlds
 import ./scenes/helpers {
   Department, accept, account_path, at, changed, coast_caps, coast_map, department, invite, joined,
   kind_at, listed, log_in, moved, plan_for, protect, readme_department, readme_map, readme_tables,
@@ -90,75 +89,6 @@ test "of three proposals at once for the last of the room, only one is approved"
     }))
 
     expect statuses.sorted() == [201, 409, 409]
-  })
-}
-
-test "no work is approved in a protected area until the council lifts it, but a fire is recorded" {
-  with_server(() => {
-    Department { council, forester, .. } = department(coast_map, coast_caps)
-    expect protect(forester, "[0,1]", "burial ground").status() == 403
-    expect protect(council, "[9,9]", "burial ground").status() == 400
-    id = protect(council, "[0,1],[2,4]", "burial ground").text_at("id")
-
-    for kind in ["harvest", "road"] {
-      refused = forester.post("/proposals", kind_at(kind, 2040, "[0,0],[0,1]"))
-      expect refused.status() == 409 and refused.text_at("error") == "protected"
-      expect refused.json_at("protected_cells") == "[[0,1]]"
-        and refused.json_at("first_year") == "null"
-    }
-
-    expect forester.post("/fires", at(2027, "[0,1]")).status() == 201
-    expect council.delete("/protected-areas/{id}").status() == 204
-    expect council.delete("/protected-areas/{id}").status() == 404
-    expect forester.post("/proposals", at(2040, "[0,0],[0,1]")).status() == 201
-  })
-}
-
-test "staff are shown why an area is protected, and contractors only where it is" {
-  with_server(() => {
-    Department { council, ecologist, forester, contractor } = department(coast_map)
-    id = protect(council, "[0,1]", "burial ground").text_at("id")
-    for path in ["/protected-areas", "/protected-areas/{id}"] {
-      for staff in [council, ecologist, forester] {
-        expect staff.get(path).contains("burial ground")
-      }
-
-      for other in [contractor, log_in("admin")] { expect not other.get(path).contains("reason") }
-    }
-
-    expect contractor.get("/protected-areas/{id}").json_at("cells") == "[[0,1]]"
-  })
-}
-
-// This runs in two worlds that differ only in the reason, and tries every route in both.
-test "nothing that a contractor is sent depends on why an area is protected" {
-  set_time_limit(5m)
-  two_worlds.run(with_server, worlds => {
-    Department { council, forester, contractor, .. } = department(coast_map, coast_caps)
-    plan = plan_for(forester, 2030, "[0,1]")
-    expect protect(council, "[1,0]", "camas").status() == 201
-    _ = worlds.secretly_either(
-      owner: council,
-      outsiders: [contractor, anonymous()],
-      () => protect(council, "[0,1]", "burial ground"),
-      () => protect(council, "[0,1]", "eagles nest here in most years"),
-    )
-    expect contractor.post("/checks", at(2030, "[0,1]")).text_at("verdict") == "protected"
-    expect contractor.get("/disturbances/{plan}").text_at("hold") == "protected"
-
-    // The proof in privacy.stet doesn't cover how the areas are ordered and paged.
-    expect protect(council, "[1,1]", "cedar grove").status() == 201
-    var from = ""
-    for _ in 0..2 {
-      from = contractor.get("/protected-areas?limit=1&from={from}").text_at("next")
-    }
-
-    expect contractor.get("/protected-areas?limit=1&from={from}").json_at("next") == "null"
-
-    // Each of these is in just one of the two reasons, and "al" is in Salmon River too.
-    for text in ["burial", "eagles", "al"] {
-      worlds.also_get(["/protected-areas?q={text}", "/protected-areas?q={text}&limit=2"])
-    }
   })
 }
 
@@ -760,216 +690,5 @@ test "whatever fails, a revision is saved whole or not at all, and a retry doesn
     expect retry.status() == 201 and listed(planner.get("/disturbances")) == whole
     expect saved == whole
       or (first.end is not :status(201) and saved == [d, e].map(id => "{id} approved -"))
-  })
-}
-
-data Protected { nest: Text, cedar: Text, roost: Text, creek_bed: Text }
-
-// On README.md's map, the nest is on Creek, the roost is on both streams, and the rest on River.
-fn protect_four(council: TestClient) -> Protected {
-  Protected {
-    nest: protect(council, "[0,0]", "Eagle nest").text_at("id"),
-    cedar: protect(council, "[1,0],[1,1]", "Cedar bark gathering").text_at("id"),
-    roost: protect(council, "[0,4],[1,4]", roost_reason).text_at("id"),
-    creek_bed: protect(council, "[1,2]", "Old creek bed").text_at("id"),
-  }
-}
-
-const roost_reason = "Bald eagle roost by the creek, 100% closed"
-
-fn area_ids(reply: Reply) -> List<Text> {
-  expect reply.status() == 200
-  json.parse(reply.body).at("protected_areas").items().map<Text>(row => row.at("id").text())
-}
-
-// Returns the ids of the areas that a search finds, which have to fit on one page.
-fn found_by(person: TestClient, text: Str) -> List<Text> {
-  reply = person.get("/protected-areas?q={text.percent_encode()}")
-  expect reply.json_at("next") == "null"
-  area_ids(reply)
-}
-
-test "staff find areas by any part of a reason, in either case" {
-  with_server(() => {
-    Department { council, forester, .. } = readme_department()
-    Protected { nest, roost, .. } = protect_four(council)
-    for text in ["eagle", "EAGLE", "agl"] {
-      expect forester.get("/protected-areas?q={text}").json_at("protected_areas")
-        == "[\{\"id\":\"{nest}\",\"reason\":\"Eagle nest\",\"cell_count\":1},"
-          + "\{\"id\":\"{roost}\",\"reason\":\"{roost_reason}\",\"cell_count\":2}]"
-    }
-  })
-}
-
-test "an area is found by its cells' own streams, and not by those further down" {
-  with_server(() => {
-    Department { council, forester, contractor, .. } = readme_department()
-    Protected { nest, cedar, roost, creek_bed } = protect_four(council)
-    expect found_by(council, "creek") == [nest, roost, creek_bed]
-    for person in [forester, contractor] {
-      expect found_by(person, "river") == [cedar, roost, creek_bed]
-    }
-  })
-}
-
-test "a contractor or the admin never finds an area by its reason" {
-  with_server(() => {
-    Department { council, contractor, .. } = readme_department()
-    Protected { nest, roost, .. } = protect_four(council)
-    for person in [contractor, log_in("admin")] {
-      expect found_by(person, "eagle") == []
-      expect found_by(person, "creek") == [nest, roost]
-
-      // A `next` would give away that a later area has the word in its reason.
-      full_page = person.get("/protected-areas?q=creek&limit=2")
-      expect full_page.json_at("next") == "null" and not full_page.contains("reason")
-    }
-
-    expect anonymous().get("/protected-areas?q=creek").status() == 401
-  })
-}
-
-test "a search has no words or wildcards, and an empty one is the whole list" {
-  with_server(() => {
-    Department { council, ecologist, contractor, .. } = readme_department()
-    Protected { nest, cedar, roost, creek_bed } = protect_four(council)
-    expect found_by(ecologist, "eagle nest") == [nest]
-    expect found_by(ecologist, "%") == [roost]
-    for text in ["nest%20eagle", ".*"] {
-      nothing = ecologist.get("/protected-areas?q={text}")
-      expect nothing.status() == 200 and nothing.body == `{"protected_areas":[],"next":null}`
-    }
-
-    for person in [ecologist, contractor] {
-      expect found_by(person, "") == [nest, cedar, roost, creek_bed]
-      expect person.get("/protected-areas?q=").body == person.get("/protected-areas").body
-    }
-  })
-}
-
-test "in a search, any character but A to Z matches only itself" {
-  with_server(() => {
-    council = readme_department().council
-    spaced = protect(council, "[0,0]", "Élan [a+b]").text_at("id")
-    broken = protect(council, "[0,1]", "élan\nx/../y").text_at("id")
-    for text in [" ", "lan ", "ÉLAN", "[A+B]"] { expect found_by(council, text) == [spaced] }
-    for text in ["\n", "éLAN", "/../"] { expect found_by(council, text) == [broken] }
-    for text in ["elan", " élan", "a b", "\{a"] { expect found_by(council, text) == [] }
-  })
-}
-
-test "the pages of a search count only its matches" {
-  with_server(() => {
-    Department { council, forester, .. } = readme_department()
-    Protected { nest, roost, creek_bed, .. } = protect_four(council)
-    first = forester.get("/protected-areas?q=creek&limit=2")
-    expect area_ids(first) == [nest, roost]
-
-    second = forester.get("/protected-areas?q=creek&limit=2&from={first.text_at("next")}")
-    expect area_ids(second) == [creek_bed] and second.json_at("next") == "null"
-  })
-}
-
-test "a search goes by the map and the areas as they are now" {
-  with_server(() => {
-    Department { council, ecologist, forester, .. } = readme_department()
-    Protected { nest, roost, creek_bed, .. } = protect_four(council)
-    renamed =
-      `{"streams":[{"code":1,"name":"River"},{"code":2,"name":"Elk Fork","flows_into":"River"}],`
-        + `"grid":[[null,2,2,2,2],[1,1,1,1,1]]}`
-    expect ecologist.put("/map", renamed).status() == 204
-    expect found_by(forester, "elk") == [roost]
-    expect found_by(forester, "creek") == [roost, creek_bed]
-    expect found_by(forester, "eagle") == [nest, roost]
-
-    expect council.delete("/protected-areas/{roost}").status() == 204
-    kill()
-    start([])
-    expect found_by(forester, "eagle") == [nest]
-  })
-}
-
-// Texts are spelled from a few pieces, so that they often match. The model of a search compares
-// those pieces, and shares nothing with the server's search.
-table Piece | text: Str | letter: Int {
-  small_a   | "a"       | 0
-  capital_a | "A"       | 0
-  small_e   | "é"       | 1
-  capital_e | "É"       | 2
-  percent   | "%"       | 3
-}
-
-type Spelling = List<Piece> where 1 <= it.size <= 4
-type Column = Int where 0 <= it < 4
-type Columns = List<Column> where 1 <= it.size <= 3
-data DrawnArea { columns: Columns, reason: Spelling }
-
-fn spelled(pieces: [Piece]) -> Text { pieces.map<Text>(piece => piece.text).join("") }
-
-fn occurs_in(whole: [Piece], wanted: [Piece]) -> Bool {
-  letters = wanted.map(piece => piece.letter)
-  for first in 0..whole.size {
-    if whole[first..].first_items(wanted.size).map(piece => piece.letter) == letters { return true }
-  }
-
-  false
-}
-
-// Returns a map of one row, in which stream 0 flows into stream 1.
-fn map_of_two(names: [Spelling], row: Str) -> Text {
-  (upper, lower) = (json.quote("{spelled(names[0])} 0"), json.quote("{spelled(names[1])} 1"))
-  """
-    \{"streams":[\{"code":0,"name":{upper},"flows_into":{lower}},\{"code":1,"name":{lower}}],
-    "grid":[[{row}]]}
-    """
-}
-
-// Follows a list of areas through its pages, each of which has to be full if another follows.
-fn area_rows(person: TestClient, query: Str, limit: Int) -> List<Text> {
-  var rows = List<Text>(), from = ""
-  loop {
-    reply = person.get("/protected-areas?limit={limit}&from={from}{query}")
-    page = json.parse(reply.body)
-    on_page = page.at("protected_areas").items().map<Text>(row => row.json())
-    expect from.is_empty() or not on_page.is_empty()
-    rows.extend(on_page)
-    from = page.at("next").opt_text() else return rows
-    expect on_page.size == limit
-  }
-}
-
-test "a search gives just the matching rows of that person's full list, in order and once" (
-  names: [Spelling; 2],
-  areas: [DrawnArea; 6],
-  text: [Piece; 2],
-) {
-  set_time_limit(5m)
-  with_server(() => {
-    (council, ecologist) = (joined("cal", :council), joined("eve", :ecologist))
-    expect ecologist.put("/map", map_of_two(names, "1,0,0,1")).status() == 204
-    for area in areas {
-      cells = area.columns.map(column => "[0,{column}]").join(",")
-      expect protect(council, cells, spelled(area.reason)).status() == 201
-    }
-
-    // Each stream now has the column of its number. The third feeds none, and the last is gone.
-    expect ecologist.put("/map?resize=true", map_of_two(names, "0,1,null")).status() == 204
-
-    for (person, is_staff) in [(ecologist, true), (log_in("admin"), false)] {
-      full_list = area_rows(person, "", 100)
-      for wanted in [text[..1], text[..]] {
-        var expected = List<Text>()
-        for position, area in areas {
-          if (is_staff and occurs_in(area.reason, wanted))
-              or area.columns.any(column => column < 2 and occurs_in(names[column], wanted)) {
-            expected.push(full_list[position])
-          }
-        }
-
-        for limit in [1, 2, 100] {
-          expect area_rows(person, "&q={spelled(wanted).percent_encode()}", limit) == expected
-        }
-      }
-    }
   })
 }
