@@ -2,8 +2,8 @@
 import tasks
 import server/scenarios { TestClient, start }
 import ./helpers {
-  accept, account_path, invite, joined, log_in, protect, readme_department, readme_tables,
-  try_log_in, with_server,
+  Department, accept, account_path, invite, joined, log_in, plan_for, protect, readme_department,
+  readme_tables, try_log_in, with_server,
 }
 
 with scenarios
@@ -36,6 +36,22 @@ test "a new password replaces the old one" {
     expect joined("eve", :ecologist).post("/password", change).status() == 200
     expect try_log_in("eve", "eve's long password").status() == 401
     expect try_log_in("eve", "quite another one").text_at("role") == "ecologist"
+  })
+}
+
+test "a removed person's plan stays, and joining again doesn't revive their old token" {
+  with_server(() => {
+    Department { forester, contractor, .. } = readme_department()
+    id = plan_for(forester, 2028, "[1,0]")
+    expect log_in("admin").delete(account_path("fay")).status() == 204
+    plan = contractor.get("/disturbances/{id}")
+    expect plan.text_at("status") == "approved" and plan.text_at("recorded.by") == "fay"
+
+    rejoined = joined("fay", :forester)
+    expect forester.get("/map").status() == 401
+    expect rejoined.get("/map").status() == 200
+    expect rejoined.post("/logout", "").status() == 204
+    expect rejoined.get("/map").status() == 401
   })
 }
 
@@ -132,6 +148,22 @@ test "the list of people shows a removed admin's invitations, and a new code end
     renewed = invite(ada, "cal", :council)
     expect accept(kept, "thief").status() == 403
     expect accept(renewed, "cal").status() == 204
+  })
+}
+
+test "a removed admin's invitation works until that name is invited again, in any letter case" {
+  with_server(() => {
+    first = log_in("admin")
+    (kim, lee) = (invite(first, "kim", :council), invite(first, "lee", :council))
+    ada = appoint("ada").client
+    expect ada.delete(account_path("admin")).status() == 204
+    expect accept(kim, "kim").status() == 204
+
+    renewed = invite(ada, "LEE", :contractor)
+    expect renewed.text_at("id") == lee.text_at("id")
+    expect accept(lee, "lee").status() == 403
+    expect accept(renewed, "lee").status() == 204
+    expect try_log_in("lee", "lee's long password").text_at("role") == "contractor"
   })
 }
 

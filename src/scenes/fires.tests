@@ -74,6 +74,27 @@ test "a fire is recorded even when it breaks a cap, and counts less as it regrow
   })
 }
 
+test "a fire that's reported twice counts twice as it regrows, until one report is withdrawn" {
+  with_server(() => {
+    Department { ecologist, forester, .. } = readme_department()
+    fire = at(2027, "[0,0],[0,1],[0,2]")
+    expect forester.post("/fires", fire).status() == 201
+    second = ecologist.post("/fires", fire).text_at("id")
+    for year in [2027, 2029] {
+      expect forester.get("/basins?year={year}").json_at("basins.0.open_cells") == "3.0000"
+    }
+
+    stand = at(2029, "[1,0]")
+    twice = forester.post("/checks", stand)
+    expect twice.text_at("verdict") == "over_cap" and twice.int_at("first_year") == 2030
+    expect twice.json_at("basins.0.room_cells") == "-1.0000"
+
+    expect ecologist.post("/disturbances/{second}/withdraw", "").status() == 204
+    once = forester.post("/checks", stand)
+    expect once.text_at("verdict") == "fits" and once.json_at("basins.0.room_cells") == "0.5000"
+  })
+}
+
 test "only an ecologist records past work, and the list comes in pages" {
   with_server(() => {
     Department { ecologist, forester, .. } = department(coast_map)

@@ -1,8 +1,9 @@
 // The ecologists' maps, and the caps on their streams.
 import json
-import server/scenarios { Reply }
+import server/scenarios { Reply, kill, start }
 import ./helpers {
-  Department, at, coast_map, department, joined, readme_department, readme_map, with_server,
+  Department, at, coast_map, department, joined, plan_for, readme_department, readme_map,
+  with_server,
 }
 
 with scenarios
@@ -31,6 +32,29 @@ test "a grid of another size has to be confirmed, and what's recorded stays wher
     basins = ecologist.get("/basins")
     expect basins.json_at("basins.0.open_percent") == "8.34"
     expect basins.json_at("basins.1.open_percent") == "0.00"
+  })
+}
+
+test "records that a smaller grid leaves out count again once their cells are back" {
+  with_server(() => {
+    Department { ecologist, forester, .. } = readme_department()
+    expect forester.post("/fires", at(2027, "[0,4]")).status() == 201
+    plan = plan_for(forester, 2028, "[1,4]")
+
+    narrower = readme_map.replace("2,2]", "2]").replace("1,1]", "1]")
+    expect ecologist.put("/map?resize=true", narrower).status() == 204
+    shrunk = forester.get("/basins")
+    expect shrunk.int_at("basins.0.cells") == 8
+    expect shrunk.json_at("basins.0.open_cells") == "0.0000"
+    expect forester.get("/disturbances/{plan}").text_at("hold") == "off_map"
+    expect forester.get("/replan").body == "\{\"changes\":[],\"still_on_hold\":[\"{plan}\"]}"
+
+    expect ecologist.put("/map?resize=true", readme_map).status() == 204
+    expect forester.get("/disturbances/{plan}").text_at("status") == "approved"
+    restored = forester.get("/basins")
+    expect restored.json_at("basins.0.open_cells") == "1.0000"
+    expect restored.json_at("basins.0.peak_cells") == "2.0000"
+    expect restored.int_at("basins.0.peak_year") == 2028
   })
 }
 
@@ -125,6 +149,26 @@ test "a map that takes a creek out from under its cap has to be confirmed" {
     expect ecologist.put("/map?reroute=true", forgotten).status() == 204
     approved = forester.post("/proposals", clearcut)
     expect approved.status() == 201 and approved.json_at("basins") == "[]"
+  })
+}
+
+test "a map that's resized and rerouted needs both flags, and its refusal leaves nothing on disk" {
+  with_server(() => {
+    ecologist = readme_department().ecologist
+    saved = ecologist.get("/map").body
+    sent = readme_map.replace(`,"flows_into":"River"`, "").replace("]]", "],[1,1,1,1,1]]")
+    expect names_a_reroute(ecologist.put("/map?resize=true", sent), "Creek", "River")
+    kill()
+    start([])
+    expect ecologist.get("/map").body == saved
+
+    expect ecologist.put("/map?resize=true&reroute=true", sent).status() == 204
+    basins = ecologist.get("/basins")
+    expect basins.text_at("basins.0.stream") == "River" and basins.int_at("basins.0.cells") == 10
+    expect basins.json_at("basins.0.room_cells") == "3.0000"
+    expect basins.text_at("basins.1.stream") == "Creek" and basins.int_at("basins.1.cells") == 5
+    expect basins.json_at("basins.1.flows_into") == "null"
+    expect basins.json_at("basins.1.room_cells") == "null"
   })
 }
 

@@ -1,7 +1,9 @@
 // Proposing and checking harvests and roads.
 import tasks
 import server/scenarios { Reply, TestClient }
-import ./helpers { Department, at, coast_caps, coast_map, department, kind_at, with_server }
+import ./helpers {
+  Department, at, coast_caps, coast_map, department, kind_at, readme_department, with_server,
+}
 
 with scenarios
 
@@ -55,6 +57,20 @@ test "two plans may share a cell in one year" {
     forester = department(coast_map, coast_caps).forester
     expect forester.post("/proposals", at(2028, "[1,0],[1,1]")).status() == 201
     expect forester.post("/proposals", at(2028, "[1,1],[1,2]")).status() == 201
+  })
+}
+
+test "salvage on burned ground waits until its basin is back under its cap" {
+  with_server(() => {
+    forester = readme_department().forester
+    expect forester.post("/fires", at(2027, "[0,0],[0,1],[0,2],[0,3]")).status() == 201
+
+    early = forester.post("/checks", at(2028, "[0,0]"))
+    expect early.text_at("verdict") == "over_cap" and early.int_at("first_year") == 2029
+    expect early.json_at("basins.0.room_cells") == "-1.0000"
+
+    later = forester.post("/checks", at(2029, "[0,0]"))
+    expect later.text_at("verdict") == "fits" and later.json_at("basins.0.room_cells") == "0.5000"
   })
 }
 

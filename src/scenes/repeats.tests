@@ -1,8 +1,8 @@
 // Writes that are sent again with the same Idempotency-Key.
 import server/scenarios
 import ./helpers {
-  Department, accept, account_path, at, invite, listed, log_in, plan_for, readme_department,
-  with_server,
+  Department, accept, account_path, at, invite, listed, log_in, plan_for, protect,
+  readme_department, with_server,
 }
 
 with scenarios
@@ -44,6 +44,21 @@ test "a repeated proposal gets its first reply if that was saved, and is judged 
 
     expect council.delete("/caps/River").status() == 204
     expect retried.post("/proposals", large).status() == 201
+  })
+}
+
+test "a repeat gets the first reply even once its plan is withdrawn and its cell protected" {
+  with_server(() => {
+    Department { council, forester, .. } = readme_department()
+    keyed = forester.with_header("idempotency-key", "one")
+    first = keyed.post("/proposals", at(2028, "[0,0]"))
+    plan = first.text_at("id")
+    expect forester.post("/disturbances/{plan}/withdraw", "").status() == 204
+    expect protect(council, "[0,0]", "camas").status() == 201
+
+    repeat = keyed.post("/proposals", at(2028, "[0,0]"))
+    expect first.status() == 201 and repeat.status() == 201 and repeat.body == first.body
+    expect listed(forester.get("/disturbances")) == ["{plan} withdrawn -"]
   })
 }
 

@@ -295,6 +295,21 @@ test "a suggestion withdraws what never fits, and names the plans that it can't 
   })
 }
 
+test "a protected plan keeps its room, so a suggestion may withdraw a good one in its place" {
+  with_server(() => {
+    Department { council, forester, .. } = readme_department()
+    road = forester.post("/proposals", kind_at("road", 2028, "[0,0],[0,1]")).text_at("id")
+    harvest = plan_for(forester, 2029, "[1,0]")
+    expect protect(council, "[0,0]", "camas").status() == 201
+    expect council.put("/caps/River", `{"percent":20}`).status() == 204
+    expect forester.get("/replan").body == suggestion([withdrawal(harvest)], [road])
+
+    expect forester.post("/disturbances/{road}/withdraw", "").status() == 204
+    expect forester.get("/disturbances/{harvest}").text_at("status") == "approved"
+    expect forester.get("/replan").body == suggestion([], [])
+  })
+}
+
 test "suggested changes are judged afresh, so they're refused if the room has gone" {
   with_server(() => {
     forester = readme_department().forester
