@@ -6,5 +6,5 @@ limits src/main.stet
   may read $BACKUP_SENT
   // `including` lets an operator link a subfolder to another disk, which they name in MORE_DATA.
   may edit ($DATA or data) including $MORE_DATA
-  // Some of the rules in src/state.stet are only proved, and so nothing may skip their proofs.
+  // Some of the rules in src/state/rules.stet are only proved, so nothing may skip their proofs.
   nobody may use saved_state.Tx.skip_proof
