@@ -48,6 +48,7 @@ fn save_fire(edit state: State, edit tx: Tx, fire: NewFire) -> Response {
 
   // Nor can it run out of time or memory in projecting them.
   claim never uses State.forest
+  claim never uses State.forest_without
 
   access.permit(tx.role, :record_fires)
   record(edit state, edit tx, :fire, fire.year, fire.cells)
@@ -94,6 +95,7 @@ fn save_withdrawal(edit state: State, edit tx: Tx, id: Str) -> Response {
 
   // This is the way back when the records are too many to project.
   claim never uses State.forest
+  claim never uses State.forest_without
 
   _ = withdrawable(state, tx.role, tx.now, id)
   state.withdraw(id, records.signature(tx))

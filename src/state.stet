@@ -63,19 +63,9 @@ pub fn State.forest(self) -> Forest {
   claim result.drainage == @drainage() and result.tables == @regrowth_tables()
   claim every stream: Text { result.caps.get(stream) == @caps.row(stream) }
   claim every cell: Cell { result.protected.has(cell) == @protects(cell) }
-
   claim result.footprints == footprints_in(@disturbances.entries())
 
-  rows = @disturbances.all().values()
-  standing = rows.filter(row => row.withdrawn is none)
-  proof rows_give_footprints(@disturbances.entries(), rows)
-  Forest {
-    drainage: @drainage(),
-    tables: @regrowth_tables(),
-    footprints: standing.map(row => row.footprint()),
-    caps: @caps.all().to_map(),
-    protected: @protected_cells(),
-  }
+  @forest_with(@footprints_except([]))
 }
 
 // Returns the forest as it would be if the disturbances with these ids were withdrawn.
@@ -83,9 +73,26 @@ pub fn State.forest_without(self, ids: [Text]) -> Forest {
   claim result.has_setting_of(@forest())
   claim result.footprints == footprints_without(@disturbances.entries(), ids)
 
-  (rows, left_out) = (@disturbances.all().to_list(), Set.of(ids))
-  counting = rows.filter(((id, row)) => row.withdrawn is none and not left_out.has(id))
-  Forest { ..@forest(), footprints: counting.map(((_, row)) => row.footprint()) }
+  @forest_with(@footprints_except(ids))
+}
+
+fn State.forest_with(self, take footprints: List<Footprint>) -> Forest {
+  Forest {
+    drainage: @drainage(),
+    tables: @regrowth_tables(),
+    footprints,
+    caps: @caps.all().to_map(),
+    protected: @protected_cells(),
+  }
+}
+
+fn State.footprints_except(self, ids: [Text]) -> List<Footprint> {
+  claim result == footprints_without(@disturbances.entries(), ids)
+
+  left_out = Set.of(ids)
+  var rows = @disturbances.all().to_list()
+  rows.retain(((id, row)) => row.withdrawn is none and not left_out.has(id))
+  rows.map(((_, row)) => row.footprint())
 }
 
 pub spec fn footprints_without(entries: [(Text, Disturbance)], ids: [Text]) -> List<Footprint> {
