@@ -6,13 +6,13 @@
 // 2. Crews can act on `approved`: `Holds.on`, and `Entry.is_true_of` in disturbances.stet.
 // 3. A cell is at most fully cleared: `projection.open_parts_per_cell`, and `survey.patches`.
 // 4. The room and the first year are right: `Forest.judge`.
-// 5. Fires and past work are recorded, from 1800 on: `save_fire` and `record` in disturbances.stet,
+// 5. Fires and past work are recorded, from 1800 on: `save_fire` and `record` in recording.stet,
 //    and `State.rules`.
 // 6. Contractors aren't shown reasons: `access.reason_shown_to`, the claim below, and privacy.stet.
 // 7. Who changes what: `roles.may`, which the routes and `State.rules` both ask.
 // 8. No table in fractions is accepted: `Tables.check_in_percents`, and `State.rules`.
-// 9. Every plan can be found and withdrawn: `page_of_entries` and `save_withdrawal` in
-//    disturbances.stet, and disturbances.tests.
+// 9. Every plan can be found and withdrawn: `disturbances.page_of_entries`, disturbances.tests and
+//    `recording.save_withdrawal`.
 // 10. A revision is whole, and puts nothing on hold: `revisions.decide`, `State.rules` and
 //     `harm.no_revision_does_harm`.
 // 11. Suggested changes are accepted: `replan.a_suggestion_comes_true`.
@@ -41,6 +41,7 @@ import ./harm
 import ./privacy
 import ./proposals
 import ./protection
+import ./recording
 import ./replan
 import ./revisions
 import ./roles { Role }
@@ -66,6 +67,7 @@ fn add_routes(edit router: http.Router<Text>) {
     disturbances.add_routes(edit group)
     proposals.add_routes(edit group)
     protection.add_routes(edit group)
+    recording.add_routes(edit group)
     replan.add_routes(edit group)
     revisions.add_routes(edit group)
   })

@@ -7,11 +7,11 @@ import server/http { Request, Response, SignedIn }
 import server/saved_state { Tx }
 import server/verbs { Verbs }
 import ./access
-import ./disturbances
 import ./drainage { Cell }
 import ./forest { Forest }
 import ./holds { hold_due }
 import ./proposals { AnswerView }
+import ./recording
 import ./records { Disturbance, Replacement, SentCells, Signature, Version, new_work_in }
 import ./regrowth { Mark, Year }
 import ./roles { Role }
@@ -231,7 +231,7 @@ fn Change.checked(self, state: State, edit tx: Tx) -> Replacement {
   claim succeeds == @can_be_made(state, records.year_of(old tx.now))
   claim if succeeds { @stands_for(state, result) }
 
-  plan = disturbances.withdrawable(state, tx.role, tx.now, @id)
+  plan = recording.withdrawable(state, tx.role, tx.now, @id)
   if @withdraw is not none { return Replacement { plan: @id, version: none } }
 
   // A forester can only withdraw a fire if the clock has been set back since it was recorded.
