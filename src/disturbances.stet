@@ -1,4 +1,5 @@
-// The routes that show disturbances, each with its status.
+// The routes that show disturbances, each with its status. Telling whether a plan is approved or on
+// hold takes a projection. What's named `projected` needs one, and what's `on_record` doesn't.
 import error
 import json { Json }
 import server/http { Request, SignedIn }
@@ -56,28 +57,21 @@ spec fn Entry.is_true_of(self, disturbance: Disturbance, forest: Forest, this_ye
     }
 }
 
-// What the record alone says. Telling whether a plan is approved or on hold takes a projection.
+// Returns `planned` for work that's approved or on hold.
 pub fn status_on_record(disturbance: Disturbance, this_year: Year) -> Status {
   if disturbance.withdrawn is not none { return :withdrawn }
   if disturbance.basis is :observed { return :observed }
   if disturbance.mark.year < this_year { :past } else { :planned }
 }
 
-fn standing(disturbance: Disturbance, holds: Holds) -> (Status, Hold?) {
-  status = status_on_record(disturbance, holds.this_year)
-  if status is not :planned { return (status, none) }
-  hold = holds.on(disturbance.mark.year, disturbance.cells.value)
-  (if hold is none { :approved } else { :on_hold }, hold)
-}
-
-fn Entry.of(id: Str, disturbance: Disturbance, status: Status, hold: Hold? = none) -> Entry {
+fn entry_on_record(id: Str, disturbance: Disturbance, this_year: Year) -> Entry {
   Disturbance { mark, cells, recorded, withdrawn, replaces, replaced_by, .. } = disturbance
   Entry {
     id,
     kind: mark.kind,
     year: mark.year,
-    status,
-    hold,
+    status: status_on_record(disturbance, this_year),
+    hold: none,
     recorded,
     withdrawn,
     replaces,
@@ -86,36 +80,24 @@ fn Entry.of(id: Str, disturbance: Disturbance, status: Status, hold: Hold? = non
   }
 }
 
-fn entry(id: Str, disturbance: Disturbance, holds: Holds) -> Entry {
+fn projected_entry(id: Str, disturbance: Disturbance, holds: Holds) -> Entry {
+  claim result.id == id and result.status is not :planned
+
   // Work that counts has to be in the forest, or `Holds` might not have looked as far as its year.
-  claim result.id == id
   claim if disturbance.withdrawn is not none
       or holds.forest.footprints.has(disturbance.footprint()) {
     result.is_true_of(disturbance, holds.forest, holds.this_year)
   }
 
-  (status, hold) = standing(disturbance, holds)
-  Entry.of(id, disturbance, status, hold)
+  entry = entry_on_record(id, disturbance, holds.this_year)
+  if entry.status is not :planned { return entry }
+  hold = holds.on(disturbance.mark.year, disturbance.cells.value)
+  Entry { ..entry, status: if hold is none { :approved } else { :on_hold }, hold }
 }
 
 pub data Filter is http.Query { status: Status? = none }
 pub data Entries { disturbances: List<Entry>, next: Text? }
 Entries is Json { writes_null = true }
-
-// Returns the disturbance's entry, if it's one of those that were asked for.
-fn Filter.entry(self, id: Str, disturbance: Disturbance, holds: Holds) -> Entry? {
-  claim if result is some(shown) {
-    shown.id == id
-      and (@status is none or @status == shown.status)
-      and if disturbance.withdrawn is not none
-          or holds.forest.footprints.has(disturbance.footprint()) {
-            shown.is_true_of(disturbance, holds.forest, holds.this_year)
-          }
-  }
-
-  found = entry(id, disturbance, holds)
-  if @status is none or @status == found.status { found } else { none }
-}
 
 fn list(_: SignedIn<Text>, request: Request, wanted: Wanted, filter: Filter) -> Entries {
   this_year = records.year_of(Clock.now())
@@ -149,7 +131,7 @@ pub fn page_of_entries(state: State, this_year: Year, wanted: Wanted, filter: Fi
   }
 
   forest = state.forest()
-  filter.page(state.disturbances, Holds.of(forest, this_year), wanted)
+  projected_page(state.disturbances, filter.status, Holds.of(forest, this_year), wanted)
 }
 
 fn page_on_record(
@@ -161,17 +143,20 @@ fn page_on_record(
   claim every shown in result.disturbances {
     rows.row(shown.id) is some(row)
       and status_on_record(row, this_year) == status
-      and shown == Entry.of(shown.id, row, status)
+      and shown == entry_on_record(shown.id, row, this_year)
   }
 
-  page_by(rows, wanted, (id, row) => {
-    if status_on_record(row, this_year) == status { Entry.of(id, row, status) } else { none }
+  page = rows.all().page<Entry>(wanted.from, wanted.limit, (id, row) => {
+    if status_on_record(row, this_year) != status { return none }
+    entry_on_record(id, row, this_year)
   })
+
+  Entries { disturbances: page.items, next: page.next }
 }
 
-fn Filter.page(
-  self,
+fn projected_page(
   rows: store.Table<Text, Disturbance>,
+  status: Status?,
   holds: Holds,
   wanted: Wanted,
 ) -> Entries {
@@ -184,26 +169,44 @@ fn Filter.page(
   claim every shown in result.disturbances {
     rows.row(shown.id) is some(row)
       and shown.is_true_of(row, holds.forest, holds.this_year)
-      and (@status is none or @status == shown.status)
+      and (status is none or status == shown.status)
+      and shown.status is not :planned
   }
 
-  page_by(rows, wanted, (id, row) => @entry(id, row, holds))
-}
-
-// A row is left out if `to_entry` gives none for it.
-fn page_by(
-  rows: store.Table<Text, Disturbance>,
-  wanted: Wanted,
-  to_entry: pure fn(Text, Disturbance) -> Entry?,
-) -> Entries {
-  claim every shown in result.disturbances {
+  page = rows.all().page<Entry>(
+    wanted.from,
+    wanted.limit,
+    (id, row) => projected_entry_with(status, id, row, holds),
+  )
+  prove every shown in page.items {
     any id: Text {
-      rows.row(id) is some(row) and identical(to_entry(id, row), some(shown))
+      rows.row(id) is some(row)
+        and identical(projected_entry_with(status, id, row, holds), some(shown))
     }
   }
 
-  page = rows.all().page<Entry>(wanted.from, wanted.limit, (id, row) => to_entry(id, row))
   Entries { disturbances: page.items, next: page.next }
+}
+
+// Returns the disturbance's `projected_entry`, unless another status was asked for.
+fn projected_entry_with(
+  status: Status?,
+  id: Str,
+  disturbance: Disturbance,
+  holds: Holds,
+) -> Entry? {
+  claim if result is some(shown) {
+    shown.id == id
+      and shown.status is not :planned
+      and (status is none or status == shown.status)
+      and if disturbance.withdrawn is not none
+          or holds.forest.footprints.has(disturbance.footprint()) {
+            shown.is_true_of(disturbance, holds.forest, holds.this_year)
+          }
+  }
+
+  found = projected_entry(id, disturbance, holds)
+  if status is none or status == found.status { found } else { none }
 }
 
 fn show(_: SignedIn<Text>, request: Request, id: Str) -> Entry {
@@ -233,14 +236,13 @@ pub fn full_entry(state: State, this_year: Year, id: Str) -> Entry {
   claim if succeeds and result.status is :past | :observed | :withdrawn { Forest.land never called }
 
   disturbance = error.found(state.disturbances.get(id))
-  status = status_on_record(disturbance, this_year)
-  if status is not :planned {
-    return Entry { ..Entry.of(id, disturbance, status), cells: disturbance.cells.value }
+  if status_on_record(disturbance, this_year) is not :planned {
+    return Entry { ..entry_on_record(id, disturbance, this_year), cells: disturbance.cells.value }
   }
 
   forest = state.forest()
   Entry {
-    ..entry(id, disturbance, Holds.of(forest, this_year)),
+    ..projected_entry(id, disturbance, Holds.of(forest, this_year)),
     cells: disturbance.cells.value,
     basins: proposals.room_views(forest.rooms_left(disturbance.mark, disturbance.cells.value)),
   }
