@@ -398,85 +398,6 @@ pub fn Drainage.basin_named(self, name: Str) -> read Basin? {
   @basins.first_where(basin => basin.stream.name == name)
 }
 
-// A stream that led to the one named `below`, and no longer does.
-pub data Reroute { stream: Text, below: Text }
-
-// Whether a new map has both streams, but has parted them.
-pub spec fn Drainage.is_rerouted(self, new: Drainage, stream: Str, below: Str) -> Bool {
-  @leads(stream, below)
-    and new.position_of(stream) is not none
-    and new.position_of(below) is not none
-    and not new.leads(stream, below)
-}
-
-// Returns a stream that the new map takes out of the basin of one of the `watched` streams.
-pub fn Drainage.first_reroute(self, new: Drainage, watched: Set<Text>) -> Reroute? {
-  claim if @is_sound() and new.is_sound() and result is some(found) {
-    watched.has(found.below) and @is_rerouted(new, found.stream, found.below)
-  }
-
-  claim if @is_sound() and new.is_sound() and result is none {
-    every stream: Text, below: Text {
-      if watched.has(below) { not @is_rerouted(new, stream, below) }
-    }
-  }
-
-  moved_to = new.positions_of(@basins)
-  for at, basin in @basins {
-    invariant every to in 0..at {
-      if watched.has(@basins[to].stream.name) and moved_to[to] is some(position) {
-        0 <= position < new.basins.size
-          and stays_together(@basins[to], new.basins[position], moved_to)
-      }
-    }
-
-    if watched.has(basin.stream.name)
-        and moved_to[at] is some(position)
-        and first_to_leave(basin, new.basins[position], moved_to) is some(from) {
-      return Reroute { stream: @basins[from].stream.name, below: basin.stream.name }
-    }
-  }
-
-  prove every stream: Text, below: Text {
-    if @is_sound() and new.is_sound() and watched.has(below) {
-      not @is_rerouted(new, stream, below)
-    }
-  } by {
-    if @is_sound() and new.is_sound() and watched.has(below) {
-      stays_in_basin(self, new, moved_to, stream, below)
-    }
-  }
-
-  none
-}
-
-// Returns the position of a stream that was in the basin, and is now elsewhere on the map.
-fn first_to_leave(was: Basin, now: Basin, moved_to: [Int?]) -> Int? {
-  claim (result is none) == stays_together(was, now, moved_to)
-  claim if result is some(from) {
-    was.first <= from < was.end
-      and moved_to[from] is some(position)
-      and not now.first <= position < now.end
-  }
-
-  for from in was.first..was.end {
-    if moved_to[from] is some(position) and not now.first <= position < now.end { return from }
-  }
-
-  none
-}
-
-// Returns where each of another map's streams is on this one.
-fn Drainage.positions_of(self, others: [Basin]) -> List<Int?> {
-  claim result.size == others.size
-  claim if @is_sound() {
-    every at, other in others { result[at] == @position_of(other.stream.name) }
-  }
-
-  positions = Map.of(@basins, basin => (basin.stream.name, basin.first))
-  others.map<Int?>(other => positions.get(other.stream.name))
-}
-
 pub fn Drainage.stream_grid(self) -> StreamGrid {
   codes = @stream_of.map(position => position.map(at => @basins[at].stream.code))
   StreamGrid {

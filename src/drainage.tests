@@ -1,6 +1,6 @@
 import random
 
-fn stream(code: Int, name: StreamName, flows_into: StreamName? = none) -> Stream {
+pub fn stream(code: Int, name: StreamName, flows_into: StreamName? = none) -> Stream {
   Stream { code, name, flows_into }
 }
 
@@ -54,7 +54,7 @@ test "a name that the council couldn't put in a URL is refused" {
   }
 }
 
-type Pick = Int where 0 <= it <= 1000
+pub type Pick = Int where 0 <= it <= 1000
 
 // The claims on `Drainage.of` say nothing of a map that it refuses. Here stream n flows into an
 // earlier one or the sea, and they're listed in any order.
@@ -78,54 +78,4 @@ test "any map whose streams form trees is accepted, and reads back" (
   shown = Drainage.of(StreamGrid { streams, grid }).stream_grid()
   expect shown.grid == grid
   expect shown.streams.sorted_by(each => each.code) == streams.sorted_by(each => each.code)
-}
-
-// Each pick leaves a stream out, or has it flow to the sea or into an earlier one. Naming them in
-// reverse lets a stream that's above another on one map be below it on the next.
-fn tree_of(picks: [Pick], reversed: Bool) -> List<Stream> {
-  var streams: List<Stream> = [stream(-1, "first")]
-  for at, pick in picks {
-    n = if reversed { picks.size - 1 - at } else { at }
-    if pick % 7 != 6 {
-      streams.push(stream(n, "{n}", streams.get(pick / 7 % (streams.size + 1))?.name))
-    }
-  }
-
-  streams
-}
-
-fn a_cell_each(streams: List<Stream>) -> Drainage {
-  Drainage.of(StreamGrid { streams, grid: [streams.map<Int?>(each => each.code)] })
-}
-
-fn names_below(streams: [Stream], name: Text) -> List<Text> {
-  found = streams.first_where(each => each.name == name) else return []
-  [name] + names_below(streams, found.flows_into else return [name])
-}
-
-test "a reroute is found just when walking down from some stream misses one that it met before" (
-  picks: List<(Pick, Pick, Bool)>,
-  reversed: Bool,
-) {
-  before = tree_of(picks.map(pick => pick.0), reversed: false)
-  after = tree_of(picks.map(pick => pick.1), reversed)
-  watched = List
-    .filled_by(picks.size, n => n)
-    .filter(n => picks[n].2)
-    .map(n => "{n}")
-    .filter(name => after.any(each => each.name == name))
-
-  var parted = List<Reroute>()
-  for each in after {
-    for below in names_below(before, each.name) {
-      if watched.has(below) and not names_below(after, each.name).has(below) {
-        parted.push(Reroute { stream: each.name, below })
-      }
-    }
-  }
-
-  match a_cell_each(before).first_reroute(a_cell_each(after), Set.of(watched)) {
-    some(found) => expect parted.has(found)
-    none => expect parted.is_empty()
-  }
 }

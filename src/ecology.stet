@@ -4,8 +4,9 @@ import json { Json }
 import server/http { Request, Response, SignedIn }
 import server/verbs { Verbs }
 import ./access
-import ./drainage { Drainage, Reroute, StreamGrid }
+import ./drainage { Drainage, StreamGrid }
 import ./regrowth
+import ./reroutes { Reroute, first_reroute }
 import ./state { database, State }
 
 pub fn add_routes(edit router: http.Router<Text>) {
@@ -88,7 +89,7 @@ pub fn save_map(edit state: State, change: MapChange, new: Drainage) -> Response
   }
 
   if not change.reroute
-      and earlier.first_reroute(new, Set.of(state.caps.all().keys())) is some(reroute) {
+      and first_reroute(earlier, new, Set.of(state.caps.all().keys())) is some(reroute) {
     return refusal_of(reroute)  // The store discards the edits of a change that returns a 4xx.
   }
 
