@@ -64,7 +64,7 @@ fn keeps_capped_streams(before: State, after: State) -> Bool {
   after.drainage_row.all_changes(before.drainage_row, (_, _, _) => after.has_every_capped_stream())
 }
 
-pub fn State.has_every_capped_stream(self) -> Bool {
+fn State.has_every_capped_stream(self) -> Bool {
   claim result == @maps_every_cap()
 
   names = Set.of(@drainage().basins.map<Text>(basin => basin.stream.name))
