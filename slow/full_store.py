@@ -8,7 +8,7 @@ import pathlib
 import sys
 
 sys.path.insert(0, str(pathlib.Path(__file__).resolve().parents[1] / "test"))
-from served import YEAR, block, call, join, log_in, start
+from served import YEAR, block, call, hire, log_in, start
 
 SIDE = 1000
 PLANS = 36
@@ -42,21 +42,17 @@ def fill_with_fires(forester):
 
 def main():
     os.environ["STET_MEMORY"] = "4G"
-    server = start()
-    try:
-        admin = log_in("admin")
-        ecologist, forester = join(admin, "ecologist"), join(admin, "forester")
-        ids = [approval["id"] for approval in plan_clearcuts(ecologist, forester)]
-        fill_with_fires(forester)
+    start()
+    ecologist, forester = hire("ecologist", "forester")
+    ids = [approval["id"] for approval in plan_clearcuts(ecologist, forester)]
+    fill_with_fires(forester)
 
-        forester = log_in("forester")
-        plans = call(forester, "GET", "/disturbances?status=planned")["disturbances"]
-        assert [plan["id"] for plan in plans] == ids
-        for plan in plans:
-            call(forester, "POST", f"/disturbances/{plan['id']}/withdraw", status=204)
-        assert call(forester, "GET", "/disturbances?status=planned")["disturbances"] == []
-    finally:
-        server.kill()
+    forester = log_in("forester")
+    plans = call(forester, "GET", "/disturbances?status=planned")["disturbances"]
+    assert [plan["id"] for plan in plans] == ids
+    for plan in plans:
+        call(forester, "POST", f"/disturbances/{plan['id']}/withdraw", status=204)
+    assert call(forester, "GET", "/disturbances?status=planned")["disturbances"] == []
 
 
 main()

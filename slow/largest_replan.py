@@ -8,30 +8,26 @@ import sys
 
 sys.path.insert(0, str(pathlib.Path(__file__).resolve().parents[1] / "test"))
 from largest import SIDE, STREAMS, set_up
-from served import YEAR, block, call, join, log_in, start
+from served import YEAR, block, call, hire_staff, start
 
 
 def main():
-    server = start()
-    try:
-        admin = log_in("admin")
-        council, ecologist, forester = [join(admin, r) for r in ("council", "ecologist", "forester")]
-        set_up(council, ecologist)
-        call(forester, "POST", "/proposals", {"year": YEAR + 100, "cells": [[0, 0]]}, 201)
-        stand = {"year": YEAR + 1, "cells": [[999, 999]]}
-        plan = call(forester, "POST", "/proposals", stand, 201)["id"]
-        everything = block(range(SIDE), range(SIDE))
-        call(forester, "POST", "/fires", {"year": YEAR, "cells": everything}, 201)
-        assert len(call(forester, "GET", f"/disturbances/{plan}")["basins"]) == STREAMS // 50
+    start()
+    council, ecologist, forester = hire_staff()
+    set_up(council, ecologist)
+    call(forester, "POST", "/proposals", {"year": YEAR + 100, "cells": [[0, 0]]}, 201)
+    stand = {"year": YEAR + 1, "cells": [[999, 999]]}
+    plan = call(forester, "POST", "/proposals", stand, 201)["id"]
+    everything = block(range(SIDE), range(SIDE))
+    call(forester, "POST", "/fires", {"year": YEAR, "cells": everything}, 201)
+    assert len(call(forester, "GET", f"/disturbances/{plan}")["basins"]) == STREAMS // 50
 
-        # The fire is down to 30% after 35 years, and one year later there's room.
-        changes = call(forester, "GET", "/replan")["changes"]
-        assert changes == [{"id": plan, "year": YEAR + 36}]
-        clearcut = {"changes": [{"id": plan, "cells": everything}]}
-        assert call(forester, "POST", "/revisions", clearcut, 409)["first_year"] is None
-        call(forester, "POST", "/revisions", {"changes": changes}, 201)
-    finally:
-        server.kill()
+    # The fire is down to 30% after 35 years, and one year later there's room.
+    changes = call(forester, "GET", "/replan")["changes"]
+    assert changes == [{"id": plan, "year": YEAR + 36}]
+    clearcut = {"changes": [{"id": plan, "cells": everything}]}
+    assert call(forester, "POST", "/revisions", clearcut, 409)["first_year"] is None
+    call(forester, "POST", "/revisions", {"changes": changes}, 201)
 
 
 main()

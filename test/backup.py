@@ -8,29 +8,18 @@ import shutil
 import subprocess
 import time
 
-from served import YEAR, call, join, log_in, start
+from served import YEAR, call, hire_staff, kill, log_in, start, stop
 
 README = (pathlib.Path(__file__).parent.parent / "README.md").read_text()
 TAKE, RESTORE = re.findall("```sh(.*?)```", README.split("### Backups")[1].split("\n## ")[0], re.S)
 PLANS = [{"year": YEAR + ahead, "cells": [[1, 0], [1, 1], [1, 2]]} for ahead in range(3, 61, 3)]
 
 
-def stop(server):
-    server.terminate()
-    assert server.wait(30) == 0, "the server didn't stop cleanly"
-
-
-def kill(server):
-    server.kill()
-    server.wait()
-
-
 def set_up():
     """Starts a new server, with README.md's map, tables and cap."""
     shutil.rmtree("data", ignore_errors=True)
     server = start()
-    admin = log_in("admin")
-    council, ecologist, _ = [join(admin, role) for role in ("council", "ecologist", "forester")]
+    council, ecologist, _ = hire_staff()
     streams = [{"code": 1, "name": "River"}, {"code": 2, "name": "Creek", "flows_into": "River"}]
     call(ecologist, "PUT", "/map", {"streams": streams, "grid": [[2] * 5, [1] * 5]}, 204)
     tables = {"harvest": [100, 60, 20, 0], "road": [100], "fire": [100, 100, 50, 0]}

@@ -1,9 +1,8 @@
 #!/usr/bin/env python3
 """Runs the built server through replanning, after a fire has put over 100 of 200 plans on hold."""
 import random
-import time
 
-from served import YEAR, block, call, join, log_in, start
+from served import YEAR, block, call, hire_staff, start, within_ten_seconds
 
 SIDE = 300
 STREAMS = 63
@@ -50,37 +49,26 @@ def on_hold(token):
     return [plan["id"] for plan in page["disturbances"]]
 
 
-def within_ten_seconds(*request):
-    began = time.monotonic()
-    reply = call(*request)
-    assert time.monotonic() - began < 10, request[1:3]
-    return reply
-
-
 def main():
-    server = start()
-    try:
-        admin = log_in("admin")
-        council, ecologist, forester = [join(admin, r) for r in ("council", "ecologist", "forester")]
-        set_up(council, ecologist)
-        harvest_and_plan(ecologist, forester)
+    start()
+    council, ecologist, forester = hire_staff()
+    set_up(council, ecologist)
+    harvest_and_plan(ecologist, forester)
 
-        # No suggestion can move this one, since its year has begun.
-        begun = call(forester, "POST", "/proposals", {"year": YEAR, "cells": [[299, 0]]}, 201)["id"]
-        fire = {"year": YEAR, "cells": block(range(240, 300), range(60))}
-        call(forester, "POST", "/fires", fire, 201)
-        assert len(on_hold(forester)) > 100
+    # No suggestion can move this one, since its year has begun.
+    begun = call(forester, "POST", "/proposals", {"year": YEAR, "cells": [[299, 0]]}, 201)["id"]
+    fire = {"year": YEAR, "cells": block(range(240, 300), range(60))}
+    call(forester, "POST", "/fires", fire, 201)
+    assert len(on_hold(forester)) > 100
 
-        suggestion = within_ten_seconds(council, "GET", "/replan")
-        changes = suggestion["changes"]
-        revised = within_ten_seconds(forester, "POST", "/revisions", {"changes": changes}, 201)
-        assert on_hold(forester) == suggestion["still_on_hold"] == [begun]
+    suggestion = within_ten_seconds(council, "GET", "/replan")
+    changes = suggestion["changes"]
+    revised = within_ten_seconds(forester, "POST", "/revisions", {"changes": changes}, 201)
+    assert on_hold(forester) == suggestion["still_on_hold"] == [begun]
 
-        new_ids = [each["replaced_by"] for each in revised["changes"] if "replaced_by" in each]
-        rows = call(forester, "GET", "/disturbances?status=approved&limit=1000")["disturbances"]
-        assert len(new_ids) > 20 and [row["id"] for row in rows if "replaces" in row] == new_ids
-    finally:
-        server.kill()
+    new_ids = [each["replaced_by"] for each in revised["changes"] if "replaced_by" in each]
+    rows = call(forester, "GET", "/disturbances?status=approved&limit=1000")["disturbances"]
+    assert len(new_ids) > 20 and [row["id"] for row in rows if "replaces" in row] == new_ids
 
 
 main()

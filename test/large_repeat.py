@@ -3,7 +3,7 @@
 import json
 import urllib.parse
 
-from served import YEAR, call, join, log_in, start
+from served import YEAR, call, hire_staff, start
 
 # The reply lists every capped stream below the cell, and each name here takes nearly 400 bytes.
 NAMES = [f"{n:04}" + "\N{EVERGREEN TREE}" * 96 for n in range(2500)]
@@ -11,8 +11,7 @@ NAMES = [f"{n:04}" + "\N{EVERGREEN TREE}" * 96 for n in range(2500)]
 
 def main():
     start()
-    admin = log_in("admin")
-    council, ecologist, forester = [join(admin, r) for r in ("council", "ecologist", "forester")]
+    council, ecologist, forester = hire_staff()
     streams = [
         {"code": n, "name": name, "flows_into": NAMES[n - 1] if n else None}
         for n, name in enumerate(NAMES)

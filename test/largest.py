@@ -1,6 +1,6 @@
 #!/usr/bin/env python3
 """Runs the built server on the largest grid, with the longest chain of streams, and kills it."""
-from served import YEAR, block, call, join, log_in, start
+from served import YEAR, block, call, hire_staff, kill_and_restart, start, stop
 
 SIDE = 1000
 STREAMS = 10_000
@@ -38,42 +38,35 @@ def set_up(council, ecologist):
 
 def main():
     server = start()
-    try:
-        admin = log_in("admin")
-        council, ecologist, forester = [join(admin, r) for r in ("council", "ecologist", "forester")]
-        set_up(council, ecologist)
+    council, ecologist, forester = hire_staff()
+    set_up(council, ecologist)
 
-        # A plan in the last year makes every projection as long as it can be.
-        call(forester, "POST", "/proposals", {"year": YEAR + 100, "cells": [[0, 0]]}, 201)
-        everything = block(range(SIDE), range(SIDE))
-        fire = call(forester, "POST", "/fires", {"year": YEAR, "cells": everything}, 201)["id"]
+    # A plan in the last year makes every projection as long as it can be.
+    call(forester, "POST", "/proposals", {"year": YEAR + 100, "cells": [[0, 0]]}, 201)
+    everything = block(range(SIDE), range(SIDE))
+    fire = call(forester, "POST", "/fires", {"year": YEAR, "cells": everything}, 201)["id"]
 
-        # The fire is down to 30% after 35 years, and one year later there's room.
-        stand = {"year": YEAR + 1, "cells": [[999, 999]]}
-        assert call(forester, "POST", "/proposals", stand, 409)["first_year"] == YEAR + 36
-        plan = call(forester, "POST", "/proposals", {**stand, "year": YEAR + 36}, 201)["id"]
-        clearcut = {"year": YEAR + 1, "cells": everything}
-        assert call(forester, "POST", "/checks", clearcut)["first_year"] is None
-        assert call(forester, "POST", "/proposals", clearcut, 409)["first_year"] is None
+    # The fire is down to 30% after 35 years, and one year later there's room.
+    stand = {"year": YEAR + 1, "cells": [[999, 999]]}
+    assert call(forester, "POST", "/proposals", stand, 409)["first_year"] == YEAR + 36
+    plan = call(forester, "POST", "/proposals", {**stand, "year": YEAR + 36}, 201)["id"]
+    clearcut = {"year": YEAR + 1, "cells": everything}
+    assert call(forester, "POST", "/checks", clearcut)["first_year"] is None
+    assert call(forester, "POST", "/proposals", clearcut, 409)["first_year"] is None
 
-        area = {"cells": everything, "reason": "r" * 10_000}
-        area_id = call(council, "POST", "/protected-areas", area, 201)["id"]
-        assert call(forester, "POST", "/proposals", clearcut, 409)["protected_cells"] == everything
+    area = {"cells": everything, "reason": "r" * 10_000}
+    area_id = call(council, "POST", "/protected-areas", area, 201)["id"]
+    assert call(forester, "POST", "/proposals", clearcut, 409)["protected_cells"] == everything
 
-        server.kill()
-        server.wait()
-        server = start()
-        assert call(forester, "GET", f"/protected-areas/{area_id}")["cells"] == everything
-        assert call(forester, "GET", f"/disturbances/{fire}")["cells"] == everything
-        held = call(forester, "GET", "/disturbances?status=on_hold")["disturbances"]
-        assert [each["hold"] for each in held] == ["protected"] * 2 and held[1]["id"] == plan
-        basins = call(forester, "GET", "/basins")["basins"]
-        assert len(basins) == STREAMS and basins[0]["room_cells"] == -700_000
+    server = kill_and_restart(server)
+    assert call(forester, "GET", f"/protected-areas/{area_id}")["cells"] == everything
+    assert call(forester, "GET", f"/disturbances/{fire}")["cells"] == everything
+    held = call(forester, "GET", "/disturbances?status=on_hold")["disturbances"]
+    assert [each["hold"] for each in held] == ["protected"] * 2 and held[1]["id"] == plan
+    basins = call(forester, "GET", "/basins")["basins"]
+    assert len(basins) == STREAMS and basins[0]["room_cells"] == -700_000
 
-        server.terminate()
-        assert server.wait(30) == 0, "the server didn't stop cleanly"
-    finally:
-        server.kill()
+    stop(server)
 
 
 if __name__ == "__main__":

@@ -1,6 +1,6 @@
 #!/usr/bin/env python3
 """Runs the built server on the largest grid, with more fires than it could project all at once."""
-from served import YEAR, block, call, join, log_in, start
+from served import YEAR, block, call, hire_staff, start
 
 SIDE = 1000
 FIRES = 36
@@ -48,15 +48,11 @@ def too_many_fires_can_be_withdrawn(ecologist, forester):
 
 
 def main():
-    server = start()
-    try:
-        admin = log_in("admin")
-        council, ecologist, forester = [join(admin, r) for r in ("council", "ecologist", "forester")]
-        set_up(council, ecologist)
-        regrown_fires_stop_nothing(ecologist, forester)
-        too_many_fires_can_be_withdrawn(ecologist, forester)
-    finally:
-        server.kill()
+    start()
+    council, ecologist, forester = hire_staff()
+    set_up(council, ecologist)
+    regrown_fires_stop_nothing(ecologist, forester)
+    too_many_fires_can_be_withdrawn(ecologist, forester)
 
 
 main()

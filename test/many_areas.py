@@ -1,8 +1,6 @@
 #!/usr/bin/env python3
 """Runs the built server with 2,000 protected areas on the largest grid, and searches them."""
-import time
-
-from served import block, call, join, log_in, start
+from served import block, call, hire, hire_staff, start, stop, within_ten_seconds
 
 SIDE = 1000
 STREAMS = 10_000
@@ -26,33 +24,26 @@ def protect_blocks(council):
 
 
 def found_by(person, text):
-    began = time.monotonic()
-    page = call(person, "GET", f"/protected-areas?q={text}")
-    assert time.monotonic() - began < 10 and page["next"] is None
+    page = within_ten_seconds(person, "GET", f"/protected-areas?q={text}")
+    assert page["next"] is None
     return [area["id"] for area in page["protected_areas"]]
 
 
 def main():
     server = start()
-    try:
-        admin = log_in("admin")
-        council, ecologist, forester, contractor = [
-            join(admin, role) for role in ("council", "ecologist", "forester", "contractor")
-        ]
-        supply_map(ecologist)
-        ids = list(protect_blocks(council))
+    council, ecologist, forester = hire_staff()
+    [contractor] = hire("contractor")
+    supply_map(ecologist)
+    ids = list(protect_blocks(council))
 
-        assert found_by(forester, "heron") == [ids[-1]]
-        assert found_by(contractor, "heron") == []
-        assert found_by(contractor, "fork199") == [ids[199]] + ids[1990:]
+    assert found_by(forester, "heron") == [ids[-1]]
+    assert found_by(contractor, "heron") == []
+    assert found_by(contractor, "fork199") == [ids[199]] + ids[1990:]
 
-        # What staff search for may be a reason, so it mustn't reach the log.
-        call(forester, "GET", "/protected-areas?q=heron&limit=0", status=400)
-        server.terminate()
-        assert server.wait(30) == 0, "the server didn't stop cleanly"
-        assert b"heron" not in (server.stdout.read() + open("log", "rb").read()).lower()
-    finally:
-        server.kill()
+    # What staff search for may be a reason, so it mustn't reach the log.
+    call(forester, "GET", "/protected-areas?q=heron&limit=0", status=400)
+    stop(server)
+    assert b"heron" not in (server.stdout.read() + open("log", "rb").read()).lower()
 
 
 main()

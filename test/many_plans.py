@@ -2,7 +2,7 @@
 """Runs the built server with more plans than it can project, and finds and withdraws them."""
 import random
 
-from served import YEAR, block, call, join, log_in, start
+from served import YEAR, block, call, hire_staff, start
 
 SIDE = 1000
 PLANS = 36
@@ -25,26 +25,22 @@ def plan_random_halves(forester):
 
 
 def main():
-    server = start()
-    try:
-        admin = log_in("admin")
-        council, ecologist, forester = [join(admin, r) for r in ("council", "ecologist", "forester")]
-        set_up(council, ecologist)
-        ids = [approval["id"] for approval in plan_random_halves(forester)]
+    start()
+    council, ecologist, forester = hire_staff()
+    set_up(council, ecologist)
+    ids = [approval["id"] for approval in plan_random_halves(forester)]
 
-        stand = {"year": YEAR, "cells": [[0, 0]]}
-        call(forester, "GET", "/disturbances", status=507)
-        call(forester, "POST", "/proposals", stand, 413)
+    stand = {"year": YEAR, "cells": [[0, 0]]}
+    call(forester, "GET", "/disturbances", status=507)
+    call(forester, "POST", "/proposals", stand, 413)
 
-        plans = call(forester, "GET", "/disturbances?status=planned")["disturbances"]
-        assert [plan["id"] for plan in plans] == ids
-        for plan in plans:
-            call(forester, "POST", f"/disturbances/{plan['id']}/withdraw", status=204)
+    plans = call(forester, "GET", "/disturbances?status=planned")["disturbances"]
+    assert [plan["id"] for plan in plans] == ids
+    for plan in plans:
+        call(forester, "POST", f"/disturbances/{plan['id']}/withdraw", status=204)
 
-        [creek] = call(forester, "POST", "/proposals", stand, 201)["basins"]
-        assert (creek["stream"], creek["room_cells"]) == ("Creek", 299)
-    finally:
-        server.kill()
+    [creek] = call(forester, "POST", "/proposals", stand, 201)["basins"]
+    assert (creek["stream"], creek["room_cells"]) == ("Creek", 299)
 
 
 main()

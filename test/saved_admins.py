@@ -5,10 +5,7 @@ The zip file is a data folder that the build of commit 9b74345 wrote. It has the
 `deputy`, who were added in that order, and an account for each staff role, with served.py's
 password.
 """
-import pathlib
-import zipfile
-
-from served import PASSWORD, call, log_in, start
+from served import PASSWORD, call, kill_and_restart, log_in, start_on_saved
 
 
 def admins(token):
@@ -17,29 +14,23 @@ def admins(token):
 
 
 def main():
-    zipfile.ZipFile(pathlib.Path(__file__).with_suffix(".zip")).extractall("data")
-    server = start("ada")
-    try:
-        first, deputy, ada = log_in("admin"), log_in("deputy"), log_in("ada")
-        paths = admins(ada)
-        assert list(paths) == ["admin", "deputy", "ada"]
-        for token in first, deputy:
-            for path in paths.values():
-                call(token, "DELETE", path, status=403)
-                call(token, "PUT", f"{path}/role", {"role": "contractor"}, 403)
+    server = start_on_saved("saved_admins.zip", "ada")
+    first, deputy, ada = log_in("admin"), log_in("deputy"), log_in("ada")
+    paths = admins(ada)
+    assert list(paths) == ["admin", "deputy", "ada"]
+    for token in first, deputy:
+        for path in paths.values():
+            call(token, "DELETE", path, status=403)
+            call(token, "PUT", f"{path}/role", {"role": "contractor"}, 403)
 
-        call(ada, "DELETE", paths["admin"], status=204)
-        call(ada, "PUT", f"{paths['deputy']}/role", {"role": "contractor"}, 204)
+    call(ada, "DELETE", paths["admin"], status=204)
+    call(ada, "PUT", f"{paths['deputy']}/role", {"role": "contractor"}, 204)
 
-        server.kill()
-        server.wait()
-        server = start("admin")
-        assert list(admins(ada)) == ["ada"]
-        call(first, "GET", "/map", status=401)
-        call(None, "POST", "/login", {"name": "admin", "password": PASSWORD}, 401)
-        call(deputy, "GET", "/people", status=403)
-    finally:
-        server.kill()
+    kill_and_restart(server, "admin")
+    assert list(admins(ada)) == ["ada"]
+    call(first, "GET", "/map", status=401)
+    call(None, "POST", "/login", {"name": "admin", "password": PASSWORD}, 401)
+    call(deputy, "GET", "/people", status=403)
 
 
 main()

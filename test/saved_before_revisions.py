@@ -5,10 +5,7 @@ The zip file is a data folder that the build of commit 699a755 wrote. It has REA
 tables, River capped at 10%, and an account for each staff role, with served.py's password. Its
 records are three plans of a cell each for 2100, of which the first is withdrawn, and a fire in 2020.
 """
-import pathlib
-import zipfile
-
-from served import call, log_in, start
+from served import call, kill_and_restart, log_in, start_on_saved
 
 
 def records(token):
@@ -16,27 +13,21 @@ def records(token):
 
 
 def main():
-    zipfile.ZipFile(pathlib.Path(__file__).with_suffix(".zip")).extractall("data")
-    server = start()
-    try:
-        forester = log_in("forester")
-        saved = records(forester)
-        assert [row["status"] for row in saved] == ["withdrawn", "on_hold", "on_hold", "observed"]
-        assert not any("replaces" in row or "replaced_by" in row for row in saved)
+    server = start_on_saved("saved_before_revisions.zip")
+    forester = log_in("forester")
+    saved = records(forester)
+    assert [row["status"] for row in saved] == ["withdrawn", "on_hold", "on_hold", "observed"]
+    assert not any("replaces" in row or "replaced_by" in row for row in saved)
 
-        changes = call(forester, "GET", "/replan")["changes"]
-        assert changes == [{"id": saved[2]["id"], "year": 2103}]
-        [changed] = call(forester, "POST", "/revisions", {"changes": changes}, 201)["changes"]
+    changes = call(forester, "GET", "/replan")["changes"]
+    assert changes == [{"id": saved[2]["id"], "year": 2103}]
+    [changed] = call(forester, "POST", "/revisions", {"changes": changes}, 201)["changes"]
 
-        server.kill()
-        server.wait()
-        server = start()
-        rows = {row["id"]: row for row in records(forester)}
-        old, new = rows[changed["id"]], rows[changed["replaced_by"]]
-        assert (old["status"], old["replaced_by"]) == ("withdrawn", new["id"])
-        assert (new["status"], new["replaces"]) == ("approved", old["id"])
-    finally:
-        server.kill()
+    kill_and_restart(server)
+    rows = {row["id"]: row for row in records(forester)}
+    old, new = rows[changed["id"]], rows[changed["replaced_by"]]
+    assert (old["status"], old["replaced_by"]) == ("withdrawn", new["id"])
+    assert (new["status"], new["replaces"]) == ("approved", old["id"])
 
 
 main()

@@ -4,10 +4,7 @@
 The zip file is a data folder that the build of commit 21b5a27 wrote. It has README.md's map, River
 capped at 20%, the tables below, and an account for each staff role, with served.py's password.
 """
-import pathlib
-import zipfile
-
-from served import YEAR, block, call, log_in, start
+from served import YEAR, block, call, log_in, start_on_saved
 
 FRACTIONS = {"harvest": [1, 0.6, 0], "road": [100], "fire": [100, 0]}
 
@@ -18,20 +15,16 @@ def room_after_clearcut(token):
 
 
 def main():
-    zipfile.ZipFile(pathlib.Path(__file__).with_suffix(".zip")).extractall("data")
-    server = start()
-    try:
-        ecologist = log_in("ecologist")
-        assert call(ecologist, "GET", "/regrowth") == FRACTIONS
-        assert room_after_clearcut(ecologist) == 1.9
-        call(ecologist, "POST", "/fires", {"year": YEAR - 5, "cells": [[0, 0]]}, 201)
+    start_on_saved("saved_in_fractions.zip")
+    ecologist = log_in("ecologist")
+    assert call(ecologist, "GET", "/regrowth") == FRACTIONS
+    assert room_after_clearcut(ecologist) == 1.9
+    call(ecologist, "POST", "/fires", {"year": YEAR - 5, "cells": [[0, 0]]}, 201)
 
-        refusal = call(ecologist, "PUT", "/regrowth", FRACTIONS, 400)
-        assert refusal["message"].startswith("the harvest table "), refusal
-        call(ecologist, "PUT", "/regrowth", {**FRACTIONS, "harvest": [100, 60, 0]}, 204)
-        assert room_after_clearcut(ecologist) == -8
-    finally:
-        server.kill()
+    refusal = call(ecologist, "PUT", "/regrowth", FRACTIONS, 400)
+    assert refusal["message"].startswith("the harvest table "), refusal
+    call(ecologist, "PUT", "/regrowth", {**FRACTIONS, "harvest": [100, 60, 0]}, 204)
+    assert room_after_clearcut(ecologist) == -8
 
 
 main()

@@ -5,25 +5,18 @@ The zip file is a data folder that the build of commit 9b74345 wrote. It has REA
 tables, River capped at 30%, and an account for each staff role, with served.py's password. Its one
 record is a fire on three cells in the year 27.
 """
-import pathlib
-import zipfile
-
-from served import call, log_in, start
+from served import call, log_in, start_on_saved
 
 
 def main():
-    zipfile.ZipFile(pathlib.Path(__file__).with_suffix(".zip")).extractall("data")
-    server = start()
-    try:
-        ecologist = log_in("ecologist")
-        [fire] = call(ecologist, "GET", "/disturbances")["disturbances"]
-        assert (fire["year"], fire["status"]) == (27, "observed")
-        assert call(ecologist, "GET", "/basins?year=27")["basins"][0]["open_cells"] == 3
+    start_on_saved("saved_with_early_fire.zip")
+    ecologist = log_in("ecologist")
+    [fire] = call(ecologist, "GET", "/disturbances")["disturbances"]
+    assert (fire["year"], fire["status"]) == (27, "observed")
+    assert call(ecologist, "GET", "/basins?year=27")["basins"][0]["open_cells"] == 3
 
-        call(ecologist, "POST", f"/disturbances/{fire['id']}/withdraw", status=204)
-        assert call(ecologist, "GET", "/basins?year=27")["basins"][0]["open_cells"] == 0
-    finally:
-        server.kill()
+    call(ecologist, "POST", f"/disturbances/{fire['id']}/withdraw", status=204)
+    assert call(ecologist, "GET", "/basins?year=27")["basins"][0]["open_cells"] == 0
 
 
 main()
