@@ -6,10 +6,10 @@ import server/http { Request, SignedIn }
 import server/store
 import server/verbs { Verbs }
 import ./access
+import ./answers { RoomView }
 import ./drainage { Cell }
 import ./forest { Forest }
 import ./holds { Hold, Holds, hold_due }
-import ./proposals { RoomView }
 import ./records { Disturbance, Recorded, SentCells, Signature, Wanted }
 import ./regrowth { Kind, Mark, Year }
 import ./state { database, State }
@@ -227,7 +227,7 @@ pub fn full_entry(state: State, this_year: Year, id: Str) -> Entry {
   claim if succeeds and state.disturbances.row(id) is some(row) {
     if result.status is :approved | :on_hold {
       result.basins is some(shown)
-        and proposals.show_rooms(shown, state.forest().rooms_left(row.mark, row.cells.value))
+        and answers.show_rooms(shown, state.forest().rooms_left(row.mark, row.cells.value))
     } else {
       result.basins is none
     }
@@ -244,6 +244,6 @@ pub fn full_entry(state: State, this_year: Year, id: Str) -> Entry {
   Entry {
     ..projected_entry(id, disturbance, Holds.of(forest, this_year)),
     cells: disturbance.cells.value,
-    basins: proposals.room_views(forest.rooms_left(disturbance.mark, disturbance.cells.value)),
+    basins: answers.room_views(forest.rooms_left(disturbance.mark, disturbance.cells.value)),
   }
 }

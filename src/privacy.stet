@@ -3,15 +3,16 @@
 import error
 import server/http { SignedIn }
 import server/private_rows { Private }
+import ./answers
 import ./area_search { Search }
 import ./basins
 import ./disturbances
+import ./drainage
 import ./proposals
 import ./protection
-import ./replan
-import ./drainage
-import ./regrowth { Year }
 import ./records { ProtectedArea, Reason, Wanted }
+import ./regrowth { Year }
+import ./replan
 import ./roles { Role }
 import ./state { State }
 
@@ -32,7 +33,7 @@ type Reply =
   | map(drainage.StreamGrid)
   | regrowth(regrowth.Tables)
   | basins(basins.Basins)
-  | answer(proposals.AnswerView)
+  | answer(answers.AnswerView)
   | entries(disturbances.Entries)
   | entry(disturbances.Entry)
   | suggestion(replan.Suggestion)

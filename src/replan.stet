@@ -8,7 +8,7 @@ import server/verbs { Verbs }
 import ./disturbances
 import ./forest { Forest }
 import ./holds { Hold, Holds, hold_due }
-import ./proposals
+import ./planning
 import ./records
 import ./regrowth { Mark, Year }
 import ./revisions { Change, ids_in, is_revised, versions_in }
@@ -22,7 +22,7 @@ pub data Suggestion is Json { changes: List<Change>, still_on_hold: List<Text> }
 
 fn show(_: SignedIn<Text>, request: Request) -> Suggestion {
   this_year = records.year_of(Clock.now())
-  database.read(request, state => suggest(state, this_year, proposals.planning_limit(this_year)))
+  database.read(request, state => suggest(state, this_year, planning.planning_limit(this_year)))
 }
 
 // Work that's approved or on hold.
@@ -226,7 +226,7 @@ pub fn a_suggestion_comes_true(edit state: State, edit tx: Tx) -> ProofOnly<Bool
 
   (this_year, was, before) = (records.year_of(tx.now), copy state, state.forest())
   Suggestion { changes, still_on_hold } =
-    suggest(state, this_year, proposals.planning_limit(this_year))
+    suggest(state, this_year, planning.planning_limit(this_year))
   prove every change in changes { change.can_be_made(state, this_year) }
 
   is_accepted = changes.is_empty() or revisions.decide(edit state, edit tx, changes) is :accepted(_)

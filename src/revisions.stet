@@ -7,10 +7,11 @@ import server/http { Request, Response, SignedIn }
 import server/saved_state { Tx }
 import server/verbs { Verbs }
 import ./access
+import ./answers { AnswerView }
 import ./drainage { Cell }
 import ./forest { Forest }
 import ./holds { hold_due }
-import ./proposals { AnswerView }
+import ./planning
 import ./recording
 import ./records { Disturbance, Replacement, SentCells, Signature, Version, new_work_in }
 import ./regrowth { Mark, Year }
@@ -88,9 +89,9 @@ pub fn decide(edit state: State, edit tx: Tx, changes: [Change]) -> Outcome {
   replacements = check_each(state, edit tx, changes)
 
   (this_year, signed) = (records.year_of(tx.now), records.signature(tx))
-  last_year = proposals.planning_limit(this_year)
+  last_year = planning.planning_limit(this_year)
   if state.revise_if_it_fits(replacements, last_year, signed) is some(misfit) {
-    reply = proposals.view(misfit.answer, misfit.year)
+    reply = answers.view(misfit.answer, misfit.year)
     return :refused(AnswerView { ..reply, error: reply.verdict, plan: misfit.plan })
   }
 
@@ -237,7 +238,7 @@ fn Change.checked(self, state: State, edit tx: Tx) -> Replacement {
   // A forester can only withdraw a fire if the clock has been set back since it was recorded.
   error.check(plan.mark.kind is not :fire, "a fire can't be revised")
   work = @applied_to(plan)
-  proposals.check_can_be_judged(state, tx.now, work.mark.year, work.cells.value)
+  planning.check_can_be_judged(state, tx.now, work.mark.year, work.cells.value)
   Replacement { plan: @id, version: Version { id: tx.new_id(), work } }
 }
 
