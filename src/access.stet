@@ -1,4 +1,5 @@
-// Every test of the caller's role is here.
+// How the forest's routes test the caller's role. accounts.stet leaves the admin's to the library,
+// and state/rules.stet tests the role again on every change.
 import error
 import server/http
 import server/private_rows { Private }

@@ -8,7 +8,7 @@ pub data Cap { basin: Basin, percent: Percent }
 // Returns the area that may be open at once, in parts of a cell.
 pub fn Cap.allowance(self) -> Int { @basin.cells * @percent.units }
 
-pub spec fn holds_in(land: Land, caps: [Cap], work: Mark, year: Year) -> Bool {
+pub spec fn stays_within(land: Land, caps: [Cap], work: Mark, year: Year) -> Bool {
   every cap in caps {
     land.open_in_basin(cap.basin, work, year) <= cap.basin.cells * cap.percent.units
   }
@@ -17,12 +17,12 @@ pub spec fn holds_in(land: Land, caps: [Cap], work: Mark, year: Year) -> Bool {
 // The rule itself: with the work done, every cap holds in its year and in every year after.
 pub spec fn fits(land: Land, caps: [Cap], work: Mark) -> Bool {
   every year: Year {
-    if year >= work.year { holds_in(land, caps, work, year) }
+    if year >= work.year { stays_within(land, caps, work, year) }
   }
 }
 
 fn is_within_caps(land: Land, caps: [Cap], work: Mark, year: Year) -> Bool {
-  claim result == holds_in(land, caps, work, year)
+  claim result == stays_within(land, caps, work, year)
 
   areas = land.open_areas(caps.map(cap => cap.basin), work, year)
   for at, cap in caps {
@@ -56,7 +56,7 @@ pub fn first_year_that_fits(land: Land, caps: [Cap], kind: Kind, from: Year, las
     }
 
     invariant every done: Year {
-      if start <= done < year { holds_in(land, caps, Mark { kind, year: start }, done) }
+      if start <= done < year { stays_within(land, caps, Mark { kind, year: start }, done) }
     }
 
     work = Mark { kind, year: start }
@@ -71,7 +71,7 @@ pub fn first_year_that_fits(land: Land, caps: [Cap], kind: Kind, from: Year, las
       start = year + 1
     } else if year >= last_disturbed {
       prove every later: Year {
-        if later >= year { holds_in(land, caps, work, later) }
+        if later >= year { stays_within(land, caps, work, later) }
       } by {
         caps_go_on_holding(land, caps, work, year, later)
       }
@@ -84,8 +84,8 @@ pub fn first_year_that_fits(land: Land, caps: [Cap], kind: Kind, from: Year, las
 }
 
 proof fn delay_does_not_help(land: Land, caps: [Cap], work: Mark, delayed: Year, year: Year) {
-  require work.year <= delayed <= year, not holds_in(land, caps, work, year)
-  claim not holds_in(land, caps, Mark { ..work, year: delayed }, year)
+  require work.year <= delayed <= year, not stays_within(land, caps, work, year)
+  claim not stays_within(land, caps, Mark { ..work, year: delayed }, year)
 
   prove every cap in caps {
     land.open_in_basin(cap.basin, work, year)
@@ -96,8 +96,10 @@ proof fn delay_does_not_help(land: Land, caps: [Cap], work: Mark, delayed: Year,
 }
 
 proof fn caps_go_on_holding(land: Land, caps: [Cap], work: Mark, year: Year, later: Year) {
-  require land.has_nothing_after(year), work.year <= year <= later, holds_in(land, caps, work, year)
-  claim holds_in(land, caps, work, later)
+  require land.has_nothing_after(year),
+    work.year <= year <= later,
+    stays_within(land, caps, work, year)
+  claim stays_within(land, caps, work, later)
 
   prove every cap in caps {
     land.open_in_basin(cap.basin, work, later) <= land.open_in_basin(cap.basin, work, year)

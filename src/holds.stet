@@ -1,5 +1,5 @@
 // Finds approved work that wouldn't be approved now, since a fire, the council or the ecologists
-// have changed something. It keeps its room, and people decide what to withdraw.
+// have changed something. It keeps its room, and people decide what to revise or withdraw.
 part proofs/holds
 
 import json { Json }

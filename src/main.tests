@@ -68,8 +68,8 @@ test "each route refuses the roles that may not use it, and anyone who has been 
   access_test.run(with_server, set_up_colleagues, [:shared("/*")])
 }
 
-// This sends thousands of generated requests, and fails if one breaks a rule in state.stet, causes
-// a panic or gets a 500.
+// This sends thousands of generated requests, and fails if one breaks `State.rules`, causes a panic
+// or gets a 500.
 test "no sequence of requests breaks a rule" (seed: request_search.Seed) {
   set_time_limit(5m)
   request_search.run(with_server, seed, set_up_colleagues)

@@ -1,4 +1,4 @@
-// The lemmas for state.stet's claims.
+// The lemmas for the claims in state.stet and state/revising.stet.
 part of state
 
 pub proof fn one_more_footprint(
