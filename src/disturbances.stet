@@ -5,13 +5,12 @@ import json { Json }
 import server/http { Request, SignedIn }
 import server/store
 import server/verbs { Verbs }
-import ./access
 import ./answers { RoomView }
 import ./drainage { Cell }
 import ./forest { Forest }
 import ./holds { Hold, Holds, hold_due }
-import ./records { Disturbance, Recorded, SentCells, Signature, Wanted }
-import ./regrowth { Kind, Mark, Year }
+import ./records { Disturbance, Signature, Wanted }
+import ./regrowth { Kind, Year }
 import ./state { database, State }
 
 pub fn add_routes(edit router: http.Router<Text>) {
