@@ -1,5 +1,6 @@
 import ./drainage { Drainage, Stream, StreamGrid }
 import ./records { Basis, PageSize }
+import ./regrowth { Mark }
 
 const this_year = 2030
 
@@ -16,7 +17,7 @@ fn state_with(drawn: [Drawn]) -> State {
 
   signed = Signature { by: "ann", at: Moment.epoch() }
   for number, record in drawn {
-    (id, mark) = ("{number}", regrowth.Mark { kind: :harvest, year: record.year })
+    (id, mark) = ("{number}", Mark { kind: :harvest, year: record.year })
     cells: List<Cell> = [(0, if record.is_off_map { 1 } else { 0 })]
     match record.basis {
       :approved => _ = state.approve_if_it_fits(id, mark, cells, record.year, signed)

@@ -144,6 +144,7 @@ fn put_off(edit forest: Forest, plans: [Plan], last_year: Year) -> List<Change> 
     invariant changes.size == at
       and every done in 0..at { plans[done].is_put_off_by(changes[done], last_year) }
 
+    // Each plan is judged with those that have already been moved.
     invariant forest.extends(old forest, moved_by(changes, plans))
 
     // A revision judges the same versions in the same order, which is why it accepts them.

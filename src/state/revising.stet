@@ -51,7 +51,10 @@ fn first_misfit(take rest: Forest, replacements: [Replacement], last_year: Year)
   claim if result is some(misfit) { misfit.answer.verdict is not :fits }
 
   for at, replacement in replacements {
+    // The versions so far count against this one.
     invariant rest.extends(old rest, new_work_in(replacements[..at]))
+
+    // They all fitted, so if this one doesn't, it's the first.
     invariant (old rest).allows_in_turn(new_work_in(replacements[..at]))
 
     work = replacement.version?.work else continue
