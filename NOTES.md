@@ -36,8 +36,7 @@ Neither SPEC.md nor README.md gives these.
 
 ### Maps, tables and caps
 - Ecologists are trusted with the map, and the council doesn't confirm it.
-- All cells have the same area, and a basin is only the land that's on the grid.
-- A stream with no cap is unlimited, so the council should set its caps before foresters start.
+- A basin is only the land that's on the grid.
 - A basin may be exactly at its cap. Nothing is rounded, except that `open_percent` is rounded up.
 - A cap belongs to its stream's name. A map that leaves out a capped stream is refused, as is one
   whose streams flow in a circle or that has a basin with no land.
@@ -53,12 +52,12 @@ Neither SPEC.md nor README.md gives these.
   adds nothing that year, as with salvage on burned ground.
 - The search for a first year goes forward from the year asked for. To find the earliest of all,
   ask for this year.
-- Approved work takes its room at once, first come, first served, and counts as done in its year
-  unless it's withdrawn.
-- A forester may withdraw anyone's plan until its year begins.
+- Approved work takes its room at once, first come, first served.
+- Two plans may share cells in one year, as neighboring stands do, and both count.
 - Proposed cells have to feed a stream, and so do those that a revised plan keeps. Other cells only
   have to be inside the grid. A fire that runs off it is refused whole, since its cells may belong
   to another grid, and the refusal names a cell.
+- A protected area that's wholly off the map is found by its reason alone.
 
 ### Revisions
 - A revision with several faults is refused for the role first, then for the form of any change or

@@ -1,19 +1,36 @@
 # Watershed Clearing Cap
 
-An HTTP service that limits how much of each watershed may be open ground at once, counting
-harvests, roads and fires less as the forest regrows. A forester proposes a harvest by cell and
-year. The service checks every basin downstream, and answers with the room that's left, or the first
-year in which the harvest would fit. NOTES.md has the rules, and the questions that SPEC.md left open.
+This HTTP service protects fishing streams by limiting how much of the land that drains into them
+may be open ground at once. It counts harvests, roads and fires less as the forest regrows. A
+forester proposes a harvest, and the service answers with the room that's left downstream, or the
+first year in which the harvest would fit.
 
-## Running it
+This page covers [using it](#using-it), [its routes](#routes),
+[running the server](#running-the-server) and [what's proved](#whats-proved-and-whats-only-tested).
+NOTES.md has the rules that must always hold, and some finer ones.
+
+## Terms
+- A **cell** is one square of the ecologists' map, which says what stream it feeds. It's written as
+  `[row, column]`, counted from 0. All cells have the same area, so areas are given in cells.
+- A stream's **basin** is all the cells that feed it, directly or through other streams.
+- A **cap** is the percent of a basin that the council lets be open at once. A stream with no cap is
+  unlimited, so the council should set its caps before foresters start.
+- A **disturbance** is a harvest, a road or a fire. A regrowth table says how open it leaves its
+  cells in each year. Disturbances that overlap add up, but never to more than a fully cleared cell.
+- A **plan** is a harvest or a road that has been approved for this year or a later one.
+- A **hold** is why a plan shouldn't go ahead after all, as when a fire has taken its basin over a
+  cap. The plan keeps its room until someone revises or withdraws it.
+- A **projection** works out how much of each basin is open, year by year.
+
+## Using it
+### Proposing a harvest
+Build the server, and start it with its first account:
 
     stet build
     ADMIN_NAME=admin ADMIN_PASSWORD='a long password' tmp/main
 
-It listens on `HOST` and `PORT` (127.0.0.1:8080), and keeps its data in the folder `DATA` (data).
-`HOSTS` lists the names that it answers to. The two admin settings make the first account.
-
-This session, in another shell, invites three people and then plans two harvests:
+Run this session in another shell. It invites three people, maps a river and its creek, caps the
+river at 30%, and proposes two harvests:
 
 ```sh
 call() { curl -s -X "$2" "127.0.0.1:8080$3" -H "Authorization: Bearer $1" ${4:+--json "$4"}; }
@@ -40,6 +57,35 @@ call $fay POST /proposals '{"year":2050, "cells":[[1,0],[1,1]]}'
 call $fay POST /proposals '{"year":2050, "cells":[[0,0],[0,1]]}'
 # {"error":"over_cap","verdict":"over_cap","first_year":2052,"basins":[{…,"room_cells":-1.0000}]}
 ```
+
+### Reading the answer
+River's basin has ten cells, counting Creek's, so three may be open. The first harvest is approved,
+and leaves room for one more. The second would be a cell over, so it's refused and nothing is saved.
+It would fit in 2052, once the first has partly regrown.
+
+| `verdict` | What it means |
+|-|-|
+| `fits` | Every capped basin downstream stays within its cap, in the work's year and every later one. |
+| `over_cap` | One of them doesn't. `first_year` is the first later year that fits, or null if none does up to 100 years from now. |
+| `protected` | The work touches an area that the council has protected, at the `protected_cells`. |
+
+The answer's `basins` are the capped ones downstream, each with the `room_cells` that the work would
+leave in its `tightest_year`. `POST /checks` gives the same answer, and saves nothing.
+
+Things can change after an approval, so look at the `status` in `GET /disturbances/:id`. **Crews
+should only start work that's `approved`.**
+
+| `status` | What it means |
+|-|-|
+| `approved` | The plan may go ahead. |
+| `on_hold` | It may not. Its `hold` is `over_cap` if a cap downstream is broken in its year or later, `protected` if one of its cells is now protected, or `off_map` if one no longer feeds a stream. |
+| `past` | The plan's year is over, and it counts as done. |
+| `observed` | It's a fire or past work, which was recorded whatever the caps said. |
+| `withdrawn` | It no longer counts. |
+
+`GET /disturbances?status=planned` lists the work that's `approved` or `on_hold`, without saying
+which. Each row has the status `planned` and no `hold`, and no other reply shows that status.
+**`planned` doesn't clear a crew to start,** since the work may be on hold.
 
 ### Replanning after a fire
 A fire can put approved plans on hold. They keep their room, and a revision changes several of them
@@ -81,6 +127,9 @@ read the changes before you send them. They're judged afresh, so after a 409, as
 needs other cells, or to be withdrawn. One whose year has begun can't be revised, and only an
 ecologist may withdraw it.
 
+**Deal with `protected` and `off_map` plans before you ask for a suggestion.** Their cells on the
+map keep their room, and can push a good plan out.
+
 ### Finding a protected area
 This also goes on from the first session:
 
@@ -103,6 +152,86 @@ empty `q` gives the whole list. `limit` counts matches, and the next page needs 
 **Contractors and the admin find areas by their streams alone,** since a match would tell them what
 a reason says. Their `?q=eagle` finds nothing here, though the nest is protected.
 
+## Routes
+"Staff" are the council, ecologists and foresters, and "everyone" is anyone who is signed in.
+
+| Route | Who | What it takes or gives |
+|-|-|-|
+| `PUT /map` | ecologist | `streams`, and a `grid` of their codes, with null for a cell that feeds none. A change of size needs `?resize=true`, and taking a stream from under a cap `?reroute=true` |
+| `PUT /regrowth` | ecologist | For `harvest`, `road` and `fire`, the percent that's open in the first year and each one after. The last entry holds for good |
+| `GET /map`, `GET /regrowth` | everyone | The same |
+| `PUT /caps/:stream`, `DELETE` | council | The `percent` of the stream's basin that may be open |
+| `POST /protected-areas`, `DELETE …/:id` | council | `cells` and a `reason` |
+| `GET /protected-areas`, `GET …/:id` | everyone | Where they are, and for staff, why. `?q=` searches the list |
+| `POST /proposals` | forester | `year`, `cells` and a `kind` of `harvest` (the default) or `road`. It's 201 and approved, or 409 |
+| `POST /checks` | everyone | The same, but it saves nothing, and gives any verdict with 200 |
+| `POST /fires` | staff | `year` and `cells` |
+| `POST /history` | ecologist | `kind`, `year` and `cells` of something that's already on the ground |
+| `GET /disturbances`, `GET …/:id` | everyone | Each has a `status`, which `?status=` filters by |
+| `POST /disturbances/:id/withdraw` | forester or ecologist | Stops it counting. Any forester may until its year begins, at midnight UTC, and from then on only an ecologist |
+| `POST /revisions` | forester | `changes`, each with a plan's `id`, and either `"withdraw": true` or a new `year`, `cells` or both. It's 201, or 409 with the `plan` that doesn't fit |
+| `GET /replan` | everyone | Suggested `changes`, and the plans that would be `still_on_hold` |
+| `GET /basins` | everyone | What's open in each basin this year or in `?year=`, and its peak and room from then on |
+| `POST /people`, `GET /people` | admin | `name` and `role`. The reply's `code` is for that person, and works once within a week |
+| `PUT /people/:id/role`, `DELETE /people/:id` | admin | Changes a `role`, or removes an account, including an earlier admin's |
+| `POST /join`, `POST /login` | anyone | `code` and `password`, or `name` and `password`. A login gives a bearer `token` |
+| `POST /password`, `POST /logout` | everyone | The first takes `old_password` and `new_password` |
+
+The lists of areas and disturbances leave out cells, and come in pages: pass a reply's `next` as
+`?from=`.
+
+A revision gets the 403, 404 or 409 that withdrawing one of its plans would. It gets 400 if a new
+version couldn't be proposed for its year or cells, a plan is named twice, or a change has any other
+form. All of that is checked before any version is judged.
+
+### Maps, tables and fires
+A map gets 409 `rerouted`, and isn't saved, if a stream that led to a capped one, directly or
+through others, would no longer lead to it. One forgotten `flows_into` does that. The message names
+one such pair, and there may be more. If it's meant, add `?reroute=true`. Any other refusal comes
+first, and a map that's also resized needs both flags. Streams are matched by name, so **a new or
+renamed stream isn't checked, and nor are cells that change streams.** After such a change, look at
+`GET /map` and `GET /basins`.
+
+A table's entries are percents, with 100 for fully open, and not fractions. `PUT /regrowth` gives
+400 and changes nothing if the first entry of any table is 1 or less. Later entries may be as low as
+0.
+
+A fire or past work gets 400 `bad_year` if its year is before 1800, or still to come. **A wrong year
+from 1800 on can't be caught:** a fire of 2027 that's sent as 1927 counts as long regrown, and its
+room is given out.
+
+**A fire that's reported twice counts twice as it regrows,** until an ecologist withdraws one
+report.
+
+### Repeating a write
+A write that's repeated within a day with the same `Idempotency-Key` header is done once. The repeat
+usually gets the first reply, even if the work has since been withdrawn or put on hold. If the first
+was refused, the repeat is judged afresh. `/join`, `/login`, `/password` and `/logout` ignore the
+key.
+
+**409 `already_done` means that the write was saved,** but that its reply can't be sent again. Don't
+send a proposal again with a new key, since it could be saved twice. That reply comes when:
+
+- the write was an invitation, since a code is never sent twice;
+- the first reply was over 1 MiB, as a proposal's can be with thousands of caps downstream; or
+- the first reply was over 2,000 bytes and the server's memory is half full or so. A revision of
+  more than about 20 plans has such a reply.
+
+| What was lost | How to get it |
+|-|-|
+| An invitation's code | Invite the same name with a new key. That gives the same `id` and a new code, and ends the old one |
+| A proposal's id | Find it in `GET /disturbances?status=planned`, by its `year` and by who `recorded` it and when. `GET /disturbances/:id` gives its cells, status and `basins` |
+| A revision's new ids | `GET /disturbances/:id` gives each old plan's `replaced_by` |
+
+409 `role_lowered` also means that the write was saved, and that the sender's role has been lowered
+since. 409 `key_reused` means that the key was used for a different request, and that this one
+wasn't saved.
+
+## Running the server
+The server listens on `HOST` and `PORT` (127.0.0.1:8080), and keeps its data in the folder `DATA`
+(data). `HOSTS` lists the names that it answers to. `ADMIN_NAME` and `ADMIN_PASSWORD` make the first
+account.
+
 ### Replacing an admin
 Admins come only from the settings. Each one who's added may remove any earlier admin, or give them
 another role, and gets 403 for doing either to themselves or to a later one. **Changing
@@ -118,9 +247,6 @@ changes their own by `POST /password`. To shut out one who has left, or whose pa
    they gave still work. Remove anyone who shouldn't be there, and put any wrong role right. Invite
    again each person whose `has_joined` is false, which ends the old code. If someone has joined but
    can't log in, another person may have used their code, so remove them and invite them again.
-
-Admins who were added by a version from before this rule can't remove each other, so add a new one
-for that. Such a version can't list the people once a newer admin has been added.
 
 ### Backups
 **A data folder whose journal has been cut short can start without a warning, and without its last
@@ -150,7 +276,7 @@ To restore it:
    ```
 3. **If it doesn't print `restored`, don't use that copy.** Fetch it again, or use an older backup.
    That goes for any copy that has no checksum. Never make one from a copy, since it would match
-   whatever the copy has lost. If your backups have none, take a new one now.
+   whatever the copy has lost.
 4. Start the server with `DATA_THERE=1`, so that it refuses to start if the data is missing.
 5. Whatever was saved after the backup is lost, including approvals and changes to caps, protected
    areas and accounts. Enter those again before any new proposal. People who were removed since,
@@ -162,103 +288,14 @@ To restore it:
 | The server exits with 4 | The folder is damaged, as by a cut in a journal that was copied just after a clean stop | That nothing is lost if it does start. It misses a cut in what was saved since the last clean stop, and any cut if there's no `state.end` |
 | The folder has `state.end` | The server stopped cleanly at some time. Don't remove it | That the last stop was clean, or that the folder is whole. It stays through later starts and kills |
 
-Take a backup before you upgrade from a version that had no revisions, since that version can't open
-the data again once this one has written to it.
-
-## Routes
-A cell is `[row, column]`, counted from 0, and areas are in cells. "Staff" are the council,
-ecologists and foresters, and "everyone" is anyone who is signed in.
-
-| Route | Who | What it takes or gives |
-|-|-|-|
-| `PUT /map` | ecologist | `streams`, and a `grid` of their codes, with null for a cell that feeds none. A change of size needs `?resize=true`, and taking a stream from under a cap `?reroute=true` |
-| `PUT /regrowth` | ecologist | For `harvest`, `road` and `fire`, the percent that's open in the first year and each one after. The last entry holds for good |
-| `GET /map`, `GET /regrowth` | everyone | The same |
-| `PUT /caps/:stream`, `DELETE` | council | The `percent` of the stream's basin that may be open |
-| `POST /protected-areas`, `DELETE …/:id` | council | `cells` and a `reason` |
-| `GET /protected-areas`, `GET …/:id` | everyone | Where they are, and for staff, why. `?q=` searches the list |
-| `POST /proposals` | forester | `year`, `cells` and a `kind` of `harvest` (the default) or `road`. It's 201 and approved, or 409 |
-| `POST /checks` | everyone | The same, but it saves nothing, and gives any verdict with 200 |
-| `POST /fires` | staff | `year` and `cells` |
-| `POST /history` | ecologist | `kind`, `year` and `cells` of something that's already on the ground |
-| `GET /disturbances`, `GET …/:id` | everyone | Each has a `status`, which `?status=` filters by |
-| `POST /disturbances/:id/withdraw` | see NOTES.md | Stops it counting |
-| `POST /revisions` | forester | `changes`, each with a plan's `id`, and either `"withdraw": true` or a new `year`, `cells` or both. It's 201, or 409 with the `plan` that doesn't fit |
-| `GET /replan` | everyone | Suggested `changes`, and the plans that would be `still_on_hold` |
-| `GET /basins` | everyone | What's open in each basin this year or in `?year=`, and its peak and room from then on |
-| `POST /people`, `GET /people` | admin | `name` and `role`. The reply's `code` is for that person, and works once within a week |
-| `PUT /people/:id/role`, `DELETE /people/:id` | admin | Changes a `role`, or removes an account, including an earlier admin's |
-| `POST /join`, `POST /login` | anyone | `code` and `password`, or `name` and `password`. A login gives a bearer `token` |
-| `POST /password`, `POST /logout` | everyone | The first takes `old_password` and `new_password` |
-
-A map gets 409 `rerouted`, and isn't saved, if a stream that led to a capped one, directly or
-through others, would no longer lead to it. One forgotten `flows_into` does that. The message names
-one such pair, and there may be more. If it's meant, add `?reroute=true`. Any other refusal comes
-first, and a map that's also resized needs both flags. Streams are matched by name, so **a new or
-renamed stream isn't checked, and nor are cells that change streams.** After such a change, look at
-`GET /map` and `GET /basins`.
-
-A table's entries are percents, with 100 for fully open, and not fractions. `PUT /regrowth` gives
-400 and changes nothing if the first entry of any table is 1 or less. Later entries may be as low as
-0. Tables that were saved before this rule apply until they're replaced, so if you have older data,
-look at `GET /regrowth`.
-
-A fire or past work gets 400 `bad_year` if its year is before 1800, or still to come. **A wrong year
-from 1800 on can't be caught:** a fire of 2027 that's sent as 1927 counts as long regrown, and its
-room is given out. Records that were saved with a year before 1800 stay, so if you have older data,
-look through `GET /disturbances?status=observed`. An ecologist withdraws a wrong one, and it's then
-sent again with the right year.
-
-An answer's `verdict` is `fits`, `over_cap` or `protected`. Its `basins` are the capped ones
-downstream, each with the `room_cells` that the work would leave in its `tightest_year`.
-
-A disturbance's `status` is `approved`, `on_hold`, `past`, `observed` or `withdrawn`. Crews should
-only start work that's `approved`. A `hold` is `over_cap`, `protected` or `off_map`. For work that's
-`approved` or `on_hold`, `GET /disturbances/:id` also gives `basins`, with the least room from its
-year on, as things stand.
-
-A revision gets the 403, 404 or 409 that withdrawing one of its plans would. It gets 400 if a new
-version couldn't be proposed for its year or cells, a plan is named twice, or a change has any other
-form. All of that is checked before any version is judged.
-
-`GET /disturbances?status=planned` lists the work that's `approved` or `on_hold`, without saying
-which. Each row has the status `planned` and no `hold`, and no other reply shows that status.
-**`planned` doesn't clear a crew to start,** since the work may be on hold.
-
-The lists of areas and disturbances leave out cells, and come in pages: pass a reply's `next` as
-`?from=`.
-
-### Repeating a write
-A write that's repeated within a day with the same `Idempotency-Key` header is done once. The repeat
-usually gets the first reply, even if the work has since been withdrawn or put on hold. If the first
-was refused, the repeat is judged afresh. `/join`, `/login`, `/password` and `/logout` ignore the
-key.
-
-**409 `already_done` means that the write was saved,** but that its reply can't be sent again. Don't
-send a proposal again with a new key, since it could be saved twice. That reply comes when:
-
-- the write was an invitation, since a code is never sent twice;
-- the first reply was over 1 MiB, as a proposal's can be with thousands of caps downstream; or
-- the first reply was over 2,000 bytes and the server's memory is half full or so. A revision of
-  more than about 20 plans has such a reply.
-
-| What was lost | How to get it |
-|-|-|
-| An invitation's code | Invite the same name with a new key. That gives the same `id` and a new code, and ends the old one |
-| A proposal's id | Find it in `GET /disturbances?status=planned`, by its `year` and by who `recorded` it and when. `GET /disturbances/:id` gives its cells, status and `basins` |
-| A revision's new ids | `GET /disturbances/:id` gives each old plan's `replaced_by` |
-
-409 `role_lowered` also means that the write was saved, and that the sender's role has been lowered
-since. 409 `key_reused` means that the key was used for a different request, and that this one
-wasn't saved.
-
-## Sizes
+### Sizes
 The grid may have a million cells and 10,000 streams, a table 300 years, and a request 32 MiB. On
 that grid with 20,000 past harvests, a proposal took under 0.1 s. When every cell had a history of
 its own and plans ran a century ahead, it took 3 to 7 s, during which other writes wait.
 
 A search of 2,000 protected areas of 100 cells each took 0.01 s on that grid, and 0.2 s with another
-100 areas of a million cells each.
+100 areas of a million cells each. **Many very large protected areas slow every proposal and
+suggestion.** With those 100, a proposal of one cell took up to 7 s, and a suggestion up to 23 s.
 
 Time and memory grow with the records that haven't yet regrown to 0%. If those overlap some 15 deep
 on a million cells, with no two cells alike, a proposal gets 413, and a check, a plan's status and
@@ -301,15 +338,29 @@ got 503. On a full server it gets 507.
 Past any of those limits, go by each plan's `basins` and by `POST /checks`, and revise a few plans
 at a time. A revision that only withdraws takes no projection.
 
+### Older data
+Data that an earlier version saved still loads, but it isn't checked against the newer rules.
+
+- Take a backup before you upgrade from a version that had no revisions, since that version can't
+  open the data again once this one has written to it.
+- Backups that have no checksum can't be used. If yours have none, take a new one now.
+- Tables that were saved in fractions apply until they're replaced, so look at `GET /regrowth`.
+- Records that were saved with a year before 1800 stay, so look through
+  `GET /disturbances?status=observed`. An ecologist withdraws a wrong one, and it's then sent again
+  with the right year.
+- Admins who were added before a later one could remove an earlier can't remove each other, so add a
+  new one for that. Their version can't list the people once a newer admin has been added.
+
 ## What's proved, and what's only tested
 These are proved, cell by cell from the stored map, tables, caps and records.
 
 **Maps and basins**
 - A map that's accepted has just the streams and the cells that were sent. Each basin is just the
   cells whose streams lead to its own by `flows_into`, and every cap is on a stream of the map.
-- A map that's not refused for another reason gets 409 exactly when `?reroute=true` is missing, and
-  a stream that keeps its name would no longer lead to a capped one that it led to. No other route
-  changes the map. That this 409 saves nothing, and the words of its message, are only tested.
+- An ecologist's map that makes sense gets 409 exactly when its size changes without `?resize=true`,
+  it leaves out a capped stream, or `?reroute=true` is missing and a stream that keeps its name
+  would no longer lead to a capped one that it led to. Nothing is saved then, and no other route
+  changes the map. That 409's code and message are only tested.
 - A cell counts as the sum of its disturbances, up to a fully cleared cell. That this limit is
   exactly 100% is only tested.
 - In `GET /basins`, the open area, the peak and the room are right, and `open_percent` is over the
@@ -372,9 +423,9 @@ These are proved of every route, and also checked on every change:
 ### Where the proofs stop
 - They take each caller's role as given, and trust the library's store and sign-in. The admin can
   give anyone any role, and so can get at the reasons.
-- They say nothing of a request that panics or reaches a limit under Sizes, or of how long a reply
-  takes. A repeat of a saved write with the same `Idempotency-Key` isn't judged again, and can get
-  a 409 that isn't a refusal (Repeating a write).
+- They say nothing of a request that panics or reaches a limit of time or memory, or of how long a
+  reply takes. A repeat of a saved write with the same `Idempotency-Key` isn't judged again, and can
+  get a 409 that isn't a refusal (Repeating a write).
 - They suppose that all the data was saved by this version's routes. What an earlier version saved,
   or what was put there in another way, isn't checked for faults such as a wrong basin.
 
